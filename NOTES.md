@@ -1,0 +1,14 @@
+# Notes
+
+## Open questions about the spec
+- **Do unexpected rows count toward the limit?** We take it that they do, since they're returned too. The output is every original row plus every filler, and exactly the limit is allowed.
+- **What is "in order"?** We take it to be the order of the caller's keys: by the first key, then the second and so on. An unexpected row may have no place in that order, so those come in a list of their own.
+- **Is the last day of a lifetime part of it?** We take it that both ends are.
+
+## Rules that must always hold
+1. Every row that I pass in comes back exactly once, unchanged, even if it's a repeat or wasn't expected.
+2. Every filler is marked, and no real row is.
+3. No filler is made for a combination that I excluded, or outside the lifetime of any of its keys.
+4. Every expected combination has its real rows, or else exactly one filler. No other combination is expected, so keys that occur only in observed pairings are never paired in a new way.
+5. If the output would exceed my limit, the call refuses before it makes any filler. If it would fit, the limit refuses nothing.
+6. The rows come back in the order of their keys.
