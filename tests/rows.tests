@@ -1,0 +1,73 @@
+// What becomes of the caller's rows and fillers, on a grid of one key.
+
+import complete { Completed, Entry, WrongFiller, fill_gaps, timeline }
+
+data Reading { day: Int, value: Int }
+
+fn reading(day: Int, value: Int) -> Reading { Reading { day, value } }
+
+fn real(day: Int, value: Int) -> Entry<Reading> {
+  Entry { row: reading(day, value), is_filler: false }
+}
+
+fn filled(day: Int) -> Entry<Reading> { Entry { row: reading(day, 0), is_filler: true } }
+
+fn fill_days(readings: [Reading], days: [Int]) -> Completed<Reading> {
+  fill_gaps(readings, timeline(days), key: row => row.day, filler: day => reading(day, 0))
+}
+
+test "each gap gets a marked filler, and the rows come back in order" {
+  completed = fill_days([reading(3, 30), reading(1, 10)], [1, 2, 3, 4])
+  expect completed.entries == [real(1, 10), filled(2), real(3, 30), filled(4)]
+  expect completed.unexpected.is_empty()
+}
+
+test "a real row that looks like a filler isn't marked" {
+  expect fill_days([reading(1, 0)], [1, 2]).entries == [real(1, 0), filled(2)]
+}
+
+test "rows that share a combination are all kept, in the order that they came in" {
+  completed = fill_days([reading(2, 9), reading(1, 5), reading(2, 7), reading(2, 9)], [1, 2])
+  expect completed.entries == [real(1, 5), real(2, 9), real(2, 7), real(2, 9)]
+}
+
+test "unexpected rows are returned apart, in the order that they came in" {
+  completed = fill_days([reading(9, 1), reading(1, 2), reading(0, 3), reading(9, 1)], [1])
+  expect completed.entries == [real(1, 2)]
+  expect completed.unexpected == [reading(9, 1), reading(0, 3), reading(9, 1)]
+}
+
+test "a timeline may be given out of order, and with repeats" {
+  expect fill_days([], [3, 1, 3, 2, 1]).entries == [filled(1), filled(2), filled(3)]
+}
+
+test "an empty timeline expects nothing" {
+  expect fill_days([reading(1, 1)], []) == Completed { entries: [], unexpected: [reading(1, 1)] }
+}
+
+test "a filler is asked for once for each gap, in order" {
+  var asked = List<Int>()
+  _ = fill_gaps([reading(2, 1)], timeline([1, 2, 3]), key: row => row.day, filler: day => {
+    asked.push(day)
+    reading(day, 0)
+  })
+
+  expect asked == [1, 3]
+}
+
+test "a filler with the wrong key is refused" {
+  expect fill_gaps(
+    [reading(1, 1)],
+    timeline([1, 2]),
+    key: row => row.day,
+    filler: _ => reading(7, 0),
+  ) fails WrongFiller { wanted: 2, made: 7 }
+}
+
+data NoEstimate { day: Int }
+
+test "the filler's own failure reaches the caller" {
+  expect fill_gaps([reading(1, 1)], timeline([1, 2, 3]), key: row => row.day, filler: day => {
+    fail NoEstimate { day }
+  }) fails NoEstimate { day: 2 }
+}
