@@ -18,6 +18,15 @@ pub data Completed<Row> {
   unexpected: List<Row>,
 }
 
+// The real rows and the fillers together would have been more than the limit.
+pub data TooManyRows { limit: Int }
+
+TooManyRows is Shown {
+  fn text(self) -> LogLine {
+    "the completed list would have more rows than its limit of {@limit}"
+  }
+}
+
 // The caller's function was asked for a row with one key, and made a row with another.
 pub data WrongFiller<K> { wanted: K, made: K }
 
@@ -28,13 +37,23 @@ WrongFiller<K> is Shown {
 // Returns the rows in the grid's order, with a filler for each expected combination that has none.
 // `key` says which combination a row belongs to, and `filler` makes the row for a missing one.
 // Rows that share a combination are all kept, in the order that they came in.
+//
+// If all the rows and the fillers together would be more than `limit`, it fails with TooManyRows,
+// and never calls `filler`.
 pub fn fill_gaps<Row: Copy + Owned, G: Grid, E>(
   rows: [Row],
   grid: G,
+  limit: Int,
   key: fn(Row) -> G.Key,
   filler: fn(G.Key) -> Row fails E,
-) -> Completed<Row> fails WrongFiller<G.Key> | E {
-  Placement { groups, unexpected } = place_rows(rows, grid.combinations(), key)
+) -> Completed<Row> fails TooManyRows | WrongFiller<G.Key> | E {
+  if rows.size > limit { fail TooManyRows { limit } }
+
+  // Each combination gets at least one row, so a vast grid is refused without being listed.
+  expected = grid.combinations(limit) else fail TooManyRows { limit }
+  Placement { groups, unexpected } = place_rows(rows, expected, key)
+  gap_count = groups.count((_, group) => group.is_empty())
+  if gap_count > limit - rows.size { fail TooManyRows { limit } }
 
   var entries = List<Entry<Row>>()
   for combination, group in take groups {

@@ -6,8 +6,9 @@ trait Grid {
   // One combination.
   type Key: Key + Copy + Owned
 
-  // Lists the expected combinations in order, each of them once.
-  combinations(self) -> List<Self.Key>
+  // Lists the expected combinations in order, each of them once. It gives up, and returns none, as
+  // soon as it knows that there are more than `room`.
+  combinations(self, room: Int) -> List<Self.Key>?
 }
 
 // A grid of one key, whose values are times.
@@ -24,5 +25,7 @@ pub fn timeline<T: Ordered + Key + Copy + Owned>(times: [T]) -> Timeline<T> {
 pub Timeline<T> is Grid {
   Key = T
 
-  fn combinations(self) -> List<T> { @times }
+  fn combinations(self, room: Int) -> List<T>? {
+    if @times.size > room { none } else { @times }
+  }
 }

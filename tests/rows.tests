@@ -13,7 +13,13 @@ fn real(day: Int, value: Int) -> Entry<Reading> {
 fn filled(day: Int) -> Entry<Reading> { Entry { row: reading(day, 0), is_filler: true } }
 
 fn fill_days(readings: [Reading], days: [Int]) -> Completed<Reading> {
-  fill_gaps(readings, timeline(days), key: row => row.day, filler: day => reading(day, 0))
+  fill_gaps(
+    readings,
+    timeline(days),
+    limit: 99,
+    key: row => row.day,
+    filler: day => reading(day, 0),
+  )
 }
 
 test "each gap gets a marked filler, and the rows come back in order" {
@@ -47,10 +53,16 @@ test "an empty timeline expects nothing" {
 
 test "a filler is asked for once for each gap, in order" {
   var asked = List<Int>()
-  _ = fill_gaps([reading(2, 1)], timeline([1, 2, 3]), key: row => row.day, filler: day => {
-    asked.push(day)
-    reading(day, 0)
-  })
+  _ = fill_gaps(
+    [reading(2, 1)],
+    timeline([1, 2, 3]),
+    limit: 99,
+    key: row => row.day,
+    filler: day => {
+      asked.push(day)
+      reading(day, 0)
+    },
+  )
 
   expect asked == [1, 3]
 }
@@ -59,6 +71,7 @@ test "a filler with the wrong key is refused" {
   expect fill_gaps(
     [reading(1, 1)],
     timeline([1, 2]),
+    limit: 99,
     key: row => row.day,
     filler: _ => reading(7, 0),
   ) fails WrongFiller { wanted: 2, made: 7 }
@@ -67,7 +80,11 @@ test "a filler with the wrong key is refused" {
 data NoEstimate { day: Int }
 
 test "the filler's own failure reaches the caller" {
-  expect fill_gaps([reading(1, 1)], timeline([1, 2, 3]), key: row => row.day, filler: day => {
-    fail NoEstimate { day }
-  }) fails NoEstimate { day: 2 }
+  expect fill_gaps(
+    [reading(1, 1)],
+    timeline([1, 2, 3]),
+    limit: 99,
+    key: row => row.day,
+    filler: day => { fail NoEstimate { day } },
+  ) fails NoEstimate { day: 2 }
 }
