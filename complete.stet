@@ -38,6 +38,9 @@ WrongFiller<K> is Shown {
 // `key` says which combination a row belongs to, and `filler` makes the row for a missing one.
 // Rows that share a combination are all kept, in the order that they came in.
 //
+// `exclude` returns true for a combination of the grid that can't exist. That one isn't expected,
+// so it gets no filler, and a real row that has it is returned as unexpected.
+//
 // If all the rows and the fillers together would be more than `limit`, it fails with TooManyRows,
 // and never calls `filler`.
 pub fn fill_gaps<Row: Copy + Owned, G: Grid, E>(
@@ -46,11 +49,12 @@ pub fn fill_gaps<Row: Copy + Owned, G: Grid, E>(
   limit: Int,
   key: fn(Row) -> G.Key,
   filler: fn(G.Key) -> Row fails E,
+  exclude: fn(G.Key) -> Bool = exclude_nothing,
 ) -> Completed<Row> fails TooManyRows | WrongFiller<G.Key> | E {
   if rows.size > limit { fail TooManyRows { limit } }
 
   // Each combination gets at least one row, so a vast grid is refused without being listed.
-  expected = grid.combinations(limit) else fail TooManyRows { limit }
+  expected = grid.combinations(limit, exclude) else fail TooManyRows { limit }
   Placement { groups, unexpected } = place_rows(rows, expected, key)
   gap_count = groups.count((_, group) => group.is_empty())
   if gap_count > limit - rows.size { fail TooManyRows { limit } }
@@ -66,6 +70,9 @@ pub fn fill_gaps<Row: Copy + Owned, G: Grid, E>(
 
   Completed { entries, unexpected }
 }
+
+// The default for the `exclude` of `fill_gaps`.
+pub fn exclude_nothing<K>(_combination: K) -> Bool { false }
 
 // Each expected combination has a group of real rows, which is empty if it needs a filler.
 type Placement<K: Key, Row> { groups: Map<K, List<Row>>, unexpected: List<Row> }

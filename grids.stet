@@ -6,9 +6,9 @@ trait Grid {
   // One combination.
   type Key: Key + Copy + Owned
 
-  // Lists the expected combinations in order, each of them once. It gives up, and returns none, as
-  // soon as it knows that there are more than `room`.
-  combinations(self, room: Int) -> List<Self.Key>?
+  // Lists the combinations that aren't excluded, in order and each of them once. It gives up, and
+  // returns none, as soon as it knows that there are more than `room`.
+  combinations(self, room: Int, exclude: fn(Self.Key) -> Bool) -> List<Self.Key>?
 
   is_empty(self) -> Bool
 }
@@ -27,8 +27,9 @@ pub fn timeline<T: Ordered + Key + Copy + Owned>(times: [T]) -> Timeline<T> {
 pub Timeline<T> is Grid {
   Key = T
 
-  fn combinations(self, room: Int) -> List<T>? {
-    if @times.size > room { none } else { @times }
+  fn combinations(self, room: Int, exclude: fn(T) -> Bool) -> List<T>? {
+    found = @times.filter(time => not exclude(time))
+    if found.size > room { none } else { found }
   }
 
   fn is_empty(self) -> Bool { @times.is_empty() }
@@ -45,8 +46,9 @@ pub fn listed<V: Key + Copy + Owned>(values: [V]) -> Listed<V> {
 pub Listed<V> is Grid {
   Key = V
 
-  fn combinations(self, room: Int) -> List<V>? {
-    if @values.size > room { none } else { @values }
+  fn combinations(self, room: Int, exclude: fn(V) -> Bool) -> List<V>? {
+    found = @values.filter(value => not exclude(value))
+    if found.size > room { none } else { found }
   }
 
   fn is_empty(self) -> Bool { @values.is_empty() }
@@ -65,7 +67,7 @@ pub fn cross<V: Key + Copy + Owned, Rest: Grid>(values: [V], take rest: Rest) ->
 pub Cross<V, Rest> is Grid {
   Key = (V, Rest.Key)
 
-  fn combinations(self, room: Int) -> List<(V, Rest.Key)>? {
+  fn combinations(self, room: Int, exclude: fn((V, Rest.Key)) -> Bool) -> List<(V, Rest.Key)>? {
     var found = List<(V, Rest.Key)>()
 
     // Otherwise it could walk a vast product of the first keys, to find that a later one has no
@@ -73,7 +75,7 @@ pub Cross<V, Rest> is Grid {
     if @is_empty() { return found }
 
     for value in @values {
-      tails = try @rest.combinations(room - found.size)
+      tails = try @rest.combinations(room - found.size, tail => exclude((value, tail)))
       for tail in take tails { found.push((value, tail)) }
     }
 
