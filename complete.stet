@@ -4,7 +4,9 @@
 
 pub module
 
-part grids
+import ./runs { Run, Runs }
+
+part grids, lifetimes
 
 // One of the caller's rows, or a filler that stands in for a missing one.
 pub data Entry<Row> { row: Row, is_filler: Bool }
@@ -54,7 +56,8 @@ pub fn fill_gaps<Row: Copy + Owned, G: Grid, E>(
   if rows.size > limit { fail TooManyRows { limit } }
 
   // Each combination gets at least one row, so a vast grid is refused without being listed.
-  expected = grid.combinations(limit, exclude) else fail TooManyRows { limit }
+  expected = grid.combinations(Runs.below(grid.times().size), limit, exclude)
+    else fail TooManyRows { limit }
   Placement { groups, unexpected } = place_rows(rows, expected, key)
   gap_count = groups.count((_, group) => group.is_empty())
   if gap_count > limit - rows.size { fail TooManyRows { limit } }

@@ -2,16 +2,16 @@
 // one.
 
 // The positions from `from` up to `to`, which is left out.
-pub data Run { from: Size, to: Size }
+internal data Run { from: Size, to: Size }
 
 // The runs are in ascending order. None is empty, and no two overlap.
-pub type Runs { pub readonly list: List<Run> }
+internal type Runs { internal readonly list: List<Run> }
 
 // The positions from 0 up to `size`.
-pub fn Runs.below(size: Size) -> Runs { Runs.union([Run { from: 0, to: size }]) }
+internal fn Runs.below(size: Size) -> Runs { Runs.union([Run { from: 0, to: size }]) }
 
 // The positions that are in any of the runs, which may be in any order, and may overlap.
-pub fn Runs.union(runs: [Run]) -> Runs {
+internal fn Runs.union(runs: [Run]) -> Runs {
   var list = List<Run>()
   for run in runs.sorted_by(each => each.from) {
     if run.from >= run.to { continue }
@@ -26,7 +26,7 @@ pub fn Runs.union(runs: [Run]) -> Runs {
 }
 
 // The positions that are in both.
-pub fn Runs.intersection(self, other: Runs) -> Runs {
+internal fn Runs.intersection(self, other: Runs) -> Runs {
   var list = List<Run>(), i = 0, j = 0
   while i < @list.size and j < other.list.size {
     ours = @list[i]
@@ -39,4 +39,4 @@ pub fn Runs.intersection(self, other: Runs) -> Runs {
   Runs { list }
 }
 
-pub fn Runs.is_empty(self) -> Bool { @list.is_empty() }
+internal fn Runs.is_empty(self) -> Bool { @list.is_empty() }

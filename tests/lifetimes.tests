@@ -1,0 +1,88 @@
+// When each key's value was active. Here a row is just its combination.
+
+import complete { BackwardSpan, Lifetime, Span, TooManyRows, cross, fill_gaps, listed, timeline }
+import time { Date }
+
+// Returns the days on which a shop with this lifetime gets fillers.
+fn filled_days(lifetime: Lifetime<Int>) -> List<Int> {
+  grid = cross([0], timeline([10, 20, 30, 40, 50]), active: _ => lifetime)
+  fill_gaps([], grid, limit: 5, key: row => row, filler: key => key).entries
+    .map(entry => entry.row.1)
+}
+
+test "a lifetime includes both of its ends" {
+  expect filled_days(Lifetime.always()) == [10, 20, 30, 40, 50]
+  expect filled_days(Lifetime.since(40)) == [40, 50]
+  expect filled_days(Lifetime.until(20)) == [10, 20]
+  expect filled_days(Lifetime.between(20, 40)) == [20, 30, 40]
+  expect filled_days(Lifetime.between(30, 30)) == [30]
+  expect filled_days(Lifetime.between(30, none)) == [30, 40, 50]
+}
+
+test "a lifetime's ends needn't be on the timeline" {
+  expect filled_days(Lifetime.between(11, 39)) == [20, 30]
+  expect filled_days(Lifetime.between(Int.min_value(), Int.max_value())) == [10, 20, 30, 40, 50]
+  expect filled_days(each(Lifetime.between(21, 29), Lifetime.since(51), Lifetime.until(9)))
+    .is_empty()
+}
+
+test "a shop that closes and reopens gets no fillers in between" {
+  spans = [Span { first: 50 }, Span { last: 20 }, Span { first: 10, last: 20 }]
+  expect filled_days(Lifetime.during(spans)) == [10, 20, 50]
+  expect filled_days(Lifetime.during([])).is_empty()
+}
+
+test "an overlap is active only while both lifetimes are" {
+  seasonal = Lifetime.during([Span { last: 20 }, Span { first: 40 }])
+  expect filled_days(seasonal.overlap(Lifetime.between(20, 40))) == [20, 40]
+  expect filled_days(Lifetime.until(20).overlap(Lifetime.since(30))).is_empty()
+}
+
+test "a span that ends before it starts is refused" {
+  expect Lifetime<Int>.between(2, 1) fails BackwardSpan { first: 2, last: 1 }
+  expect cross([0], timeline([1]), active: _ => Lifetime.during([
+    Span {},
+    Span { first: 9, last: 8 },
+  ])) fails BackwardSpan { first: 9, last: 8 }
+}
+
+test "a combination is expected only while all of its keys are active" {
+  products = cross([7, 8], timeline([1, 2, 3]), active: product => Lifetime.until(product - 6))
+  grid = cross([1, 2], products, active: shop => Lifetime.since(shop))
+  completed = fill_gaps([(2, (8, 1))], grid, limit: 5, key: row => row, filler: key => key)
+  expect completed.entries.map(entry => entry.row)
+    == [(1, (7, 1)), (1, (8, 1)), (1, (8, 2)), (2, (8, 2))]
+  expect completed.unexpected == [(2, (8, 1))]
+}
+
+fn date(text: Str) -> Date { Date.parse(text) else panic("that's a date") }
+
+test "dates work as times, over a leap day and with an end far in the future" {
+  days = timeline(date("2028-02-27").through(date("2028-03-01")))
+  grid = cross([0], days, active: _ => Lifetime.between(date("2028-02-28"), date("9999-12-31")))
+  completed = fill_gaps([], grid, limit: 3, key: row => row, filler: key => key)
+  expect completed.entries.map(entry => "{entry.row.1}")
+    == ["2028-02-28", "2028-02-29", "2028-03-01"]
+}
+
+test "with no timeline, a value that's never active isn't expected" {
+  grid = cross([1, 2], listed([9]), active: n => if n == 1 {
+    Lifetime.during([])
+  } else {
+    Lifetime.always()
+  })
+
+  completed = fill_gaps([], grid, limit: 1, key: row => row, filler: key => key)
+  expect completed.entries.map(entry => entry.row) == [(2, 9)]
+}
+
+test "times outside a lifetime cost nothing, and take none of the limit" {
+  numbers = List.filled_by(50_000, n => n)
+  products = cross(numbers, timeline(numbers), active: n => Lifetime.since(n + 49_999))
+  grid = cross(numbers, products, active: n => Lifetime.since(n))
+  expect fill_gaps([], grid, limit: 50_000, key: row => row, filler: key => key).entries.size
+    == 50_000
+  expect fill_gaps([], grid, limit: 49_999, key: row => row, filler: key => key) fails TooManyRows {
+    ..,
+  }
+}
