@@ -4,16 +4,43 @@
 // The positions from `from` up to `to`, which is left out.
 internal data Run { from: Size, to: Size }
 
-// The runs are in ascending order. None is empty, and no two overlap.
 internal type Runs { internal readonly list: List<Run> }
+  claim are_tidy(@list)
+
+// The runs are in ascending order. None is empty, and no two overlap.
+spec fn are_tidy(runs: [Run]) -> Bool {
+  (every run in runs { run.from < run.to }) and every i in 0..runs.size {
+    every j in 0..i { runs[j].to <= runs[i].from }
+  }
+}
+
+spec fn covers(runs: [Run], position: Int) -> Bool {
+  any run in runs { run.from <= position < run.to }
+}
+
+internal spec fn Runs.has(self, position: Int) -> Bool { covers(@list, position) }
 
 // The positions from 0 up to `size`.
-internal fn Runs.below(size: Size) -> Runs { Runs.union([Run { from: 0, to: size }]) }
+internal fn Runs.below(size: Size) -> Runs {
+  claim every position: Int { result.has(position) == (0 <= position < size) }
+
+  Runs { list: if size == 0 { [] } else { [Run { from: 0, to: size }] } }
+}
 
 // The positions that are in any of the runs, which may be in any order, and may overlap.
 internal fn Runs.union(runs: [Run]) -> Runs {
+  claim every position: Int { result.has(position) == covers(runs, position) }
+
+  ascending = runs.sorted_by(each => each.from)
   var list = List<Run>()
-  for run in runs.sorted_by(each => each.from) {
+  for at, run in ascending {
+    invariant are_tidy(list)
+    invariant every done in list {
+      every later in ascending[at..] { done.from <= later.from }
+    }
+
+    invariant every position: Int { covers(list, position) == covers(ascending[..at], position) }
+
     if run.from >= run.to { continue }
     if edit list.last() is some(last) and run.from <= last.to {
       last.to = max(last.to, run.to)
@@ -27,8 +54,25 @@ internal fn Runs.union(runs: [Run]) -> Runs {
 
 // The positions that are in both.
 internal fn Runs.intersection(self, other: Runs) -> Runs {
+  claim every position: Int {
+    result.has(position) == (@has(position) and other.has(position))
+  }
+
   var list = List<Run>(), i = 0, j = 0
   while i < @list.size and j < other.list.size {
+    decreases @list.size - i + other.list.size - j
+    invariant 0 <= i <= @list.size and 0 <= j <= other.list.size and are_tidy(list)
+    invariant if i < @list.size and j < other.list.size {
+      every done in list { done.to <= max(@list[i].from, other.list[j].from) }
+    }
+
+    // What both have is either in the list or still to come.
+    invariant every position: Int {
+      (@has(position) and other.has(position))
+        == (covers(list, position)
+          or (covers(@list[i..], position) and covers(other.list[j..], position)))
+    }
+
     ours = @list[i]
     theirs = other.list[j]
     shared = Run { from: max(ours.from, theirs.from), to: min(ours.to, theirs.to) }
@@ -39,4 +83,12 @@ internal fn Runs.intersection(self, other: Runs) -> Runs {
   Runs { list }
 }
 
-internal fn Runs.is_empty(self) -> Bool { @list.is_empty() }
+internal fn Runs.is_empty(self) -> Bool {
+  claim if result {
+    every position: Int { not @has(position) }
+  } else {
+    @has(@list[0].from)
+  }
+
+  @list.is_empty()
+}
