@@ -9,8 +9,9 @@ trait Grid {
   // What lifetimes are measured in.
   type Time: Ordered + Copy + Owned
 
-  // The times of the grid's last key, in ascending order.
+  // The times of the grid's last key.
   times(self) -> [Self.Time]
+    claim is_ascending(result)
 
   // Lists the combinations that aren't excluded, and whose times are at the positions `during`, in
   // order and each of them once. It gives up, and returns none, once it has found more than `room`.
@@ -21,6 +22,7 @@ trait Grid {
 
 // A grid of one key, whose values are times.
 pub type Timeline<T: Ordered + Key + Copy + Owned> { ascending: List<T> }
+  claim is_ascending(@ascending)
 
 // Expects each of the times, from the earliest to the latest. A time can be anything that's
 // ordered, such as a date, a month or the number of a week.
