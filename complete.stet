@@ -57,7 +57,8 @@ pub fn fill_gaps<Row: Copy + Owned, G: Grid, E>(
 
   // Each combination gets at least one row, so a vast grid is refused without being listed.
   expected = grid.combinations(Runs.below(grid.times().size), limit, exclude)
-    else fail TooManyRows { limit }
+  if expected.size > limit { fail TooManyRows { limit } }
+
   Placement { groups, unexpected } = place_rows(rows, expected, key)
   gap_count = groups.count((_, group) => group.is_empty())
   if gap_count > limit - rows.size { fail TooManyRows { limit } }

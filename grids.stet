@@ -13,11 +13,39 @@ trait Grid {
   times(self) -> [Self.Time]
     claim is_ascending(result)
 
-  // Lists the combinations that aren't excluded, and whose times are at the positions `during`, in
-  // order and each of them once. It gives up, and returns none, once it has found more than `room`.
-  combinations(self, during: Runs, room: Int, exclude: fn(Self.Key) -> Bool) -> List<Self.Key>?
+  // Whether each of the combination's keys has a value of the grid, and one that's active at its
+  // time.
+  spec has(self, key: Self.Key) -> Bool
+
+  // Where the combination's time is in `times`.
+  spec position(self, key: Self.Key) -> Int
+    claim if @has(key) { 0 <= result < @times().size }
+
+  // The grid's order.
+  spec precedes(self, a: Self.Key, b: Self.Key) -> Bool
+    claim if result { a != b }
+
+  // Lists the combinations that aren't excluded, and whose times are at the positions `during`. It
+  // may stop early, once it has found more than `room`.
+  combinations(self, during: Runs, room: Int, exclude: fn(Self.Key) -> Bool) -> List<Self.Key>
+    proved require room >= 0,
+      every position: Int {
+        if during.has(position) { position < @times().size }
+      }
+    claim every key in result {
+      @has(key) and during.has(@position(key)) and not exclude(key)
+    }
+    claim result.size > room or every key: Self.Key {
+      if @has(key) and during.has(@position(key)) and not exclude(key) { result.has(key) }
+    }
+    claim every i in 0..result.size {
+      every j in 0..i { @precedes(result[j], result[i]) }
+    }
 
   is_empty(self) -> Bool
+    claim if result {
+      every key: Self.Key { not @has(key) }
+    }
 }
 
 // A grid of one key, whose values are times.
@@ -27,6 +55,8 @@ pub type Timeline<T: Ordered + Key + Copy + Owned> { ascending: List<T> }
 // Expects each of the times, from the earliest to the latest. A time can be anything that's
 // ordered, such as a date, a month or the number of a week.
 pub fn timeline<T: Ordered + Key + Copy + Owned>(times: [T]) -> Timeline<T> {
+  claim every time: T { result.has(time) == times.has(time) }
+
   var ascending = times.sorted()
   ascending.dedup()
   Timeline { ascending }
@@ -38,15 +68,49 @@ pub Timeline<T> is Grid {
 
   fn times(self) -> [T] { @ascending }
 
-  fn combinations(self, during: Runs, room: Int, exclude: fn(T) -> Bool) -> List<T>? {
+  spec fn has(self, key: T) -> Bool { @ascending.has(key) }
+  spec fn position(self, key: T) -> Int { @ascending.find(key) else -1 }
+  spec fn precedes(self, a: T, b: T) -> Bool { a < b }
+
+  fn combinations(self, during: Runs, _room: Int, exclude: fn(T) -> Bool) -> List<T> {
     var found = List<T>()
-    for run in during.list {
-      for time in @ascending[run.from..run.to] {
+    for at, run in during.list {
+      invariant is_ascending(found)
+      invariant every time in found { @has(time) and during.has(@position(time)) }
+      invariant every time in found { not exclude(time) }
+      invariant every time in found {
+        every later in during.list[at..] { @position(time) < later.from }
+      }
+
+      invariant every done in during.list[..at] {
+        every position in done.from..done.to {
+          exclude(@ascending[position]) or found.has(@ascending[position])
+        }
+      }
+
+      prove during.has(run.to - 1)
+      for position in run.from..run.to {
+        invariant is_ascending(found)
+        invariant every time in found { @has(time) and during.has(@position(time)) }
+        invariant every time in found { not exclude(time) }
+        invariant every time in found { @position(time) < position }
+        invariant every earlier in 0..position {
+          if during.has(earlier) {
+            exclude(@ascending[earlier]) or found.has(@ascending[earlier])
+          }
+        }
+
+        time = @ascending[position]
+        prove @position(time) == position
+        prove every earlier in found {
+          earlier == @ascending[@position(earlier)] and earlier < time
+        }
+
         if not exclude(time) { found.push(time) }
       }
     }
 
-    if found.size > room { none } else { found }
+    found
   }
 
   fn is_empty(self) -> Bool { @ascending.is_empty() }
@@ -54,9 +118,15 @@ pub Timeline<T> is Grid {
 
 // A grid of one key, whose values aren't times.
 pub type Listed<V: Key + Copy + Owned> { values: List<V> }
+  claim @values.all_distinct(value => value)
 
 // Expects each of the values, in the order that they're listed. A repeat adds nothing.
 pub fn listed<V: Key + Copy + Owned>(values: [V]) -> Listed<V> {
+  claim every value: V { result.has(value) == values.has(value) }
+  claim every a: V {
+    every b: V { result.precedes(a, b) == is_listed_before(values, a, b) }
+  }
+
   Listed { values: distinct(values) }
 }
 
@@ -69,9 +139,12 @@ pub Listed<V> is Grid {
 
   fn times(self) -> [()] { only_time }
 
-  fn combinations(self, during: Runs, room: Int, exclude: fn(V) -> Bool) -> List<V>? {
-    found = if during.is_empty() { List<V>() } else { @values.filter(value => not exclude(value)) }
-    if found.size > room { none } else { found }
+  spec fn has(self, key: V) -> Bool { @values.has(key) }
+  spec fn position(self, _key: V) -> Int { 0 }
+  spec fn precedes(self, a: V, b: V) -> Bool { is_listed_before(@values, a, b) }
+
+  fn combinations(self, during: Runs, _room: Int, exclude: fn(V) -> Bool) -> List<V> {
+    if during.is_empty() { [] } else { @values.filter(value => not exclude(value)) }
   }
 
   fn is_empty(self) -> Bool { @values.is_empty() }
@@ -79,6 +152,7 @@ pub Listed<V> is Grid {
 
 // A grid of one more key than the grid `Rest`. It holds only the values, and not their product.
 pub type Cross<V: Key + Copy + Owned, Rest: Grid> { members: List<Member<V>>, rest: Rest }
+  claim @members.all_distinct(member => member.value)
 
 // A value of a crossed key, and the positions of the times at which it's active.
 type Member<V> { value: V, active: Runs }
@@ -93,8 +167,52 @@ pub fn cross<V: Key + Copy + Owned, Rest: Grid, E>(
   take rest: Rest,
   active: fn(V) -> Lifetime<Rest.Time> fails E = always_active,
 ) -> Cross<V, Rest> fails E {
+  claim if succeeds {
+    every key: (V, Rest.Key) {
+      result.has(key)
+        == (values.has(key.0)
+          and (old rest).has(key.1)
+          and active(key.0).covers((old rest).times()[(old rest).position(key.1)]))
+    }
+  }
+
+  claim if succeeds {
+    every a: (V, Rest.Key) {
+      every b: (V, Rest.Key) {
+        if result.precedes(a, b) {
+          if a.0 == b.0 {
+            (old rest).precedes(a.1, b.1)
+          } else {
+            is_listed_before(values, a.0, b.0)
+          }
+        }
+      }
+    }
+  }
+
   var members = List<Member<V>>()
-  for value in distinct(values) {
+  candidates = distinct(values)
+  for at, value in candidates {
+    invariant members.all_distinct(member => member.value)
+    invariant every i in 0..members.size {
+      every j in 0..i { is_listed_before(values, members[j].value, members[i].value) }
+    }
+
+    invariant every member in members { candidates[..at].has(member.value) }
+    invariant every member in members {
+      every position, time in rest.times() {
+        member.active.has(position) == active(member.value).covers(time)
+      }
+    }
+
+    invariant every done in candidates[..at] {
+      every time in rest.times() {
+        if active(done).covers(time) {
+          any member in members { member.value == done }
+        }
+      }
+    }
+
     positions = active(value).positions(rest.times())
 
     // A value that's never active is dropped, so that a long history doesn't slow a short report.
@@ -110,24 +228,69 @@ pub Cross<V, Rest> is Grid {
 
   fn times(self) -> [Rest.Time] { @rest.times() }
 
+  spec fn has(self, key: (V, Rest.Key)) -> Bool {
+    @rest.has(key.1) and any member in @members {
+      member.value == key.0 and member.active.has(@rest.position(key.1))
+    }
+  }
+
+  spec fn position(self, key: (V, Rest.Key)) -> Int { @rest.position(key.1) }
+
+  spec fn precedes(self, a: (V, Rest.Key), b: (V, Rest.Key)) -> Bool {
+    if a.0 == b.0 {
+      @rest.precedes(a.1, b.1)
+    } else {
+      any i in 0..@members.size {
+        any j in 0..i { @members[j].value == a.0 and @members[i].value == b.0 }
+      }
+    }
+  }
+
   fn combinations(
     self,
     during: Runs,
     room: Int,
     exclude: fn((V, Rest.Key)) -> Bool,
-  ) -> List<(V, Rest.Key)>? {
+  ) -> List<(V, Rest.Key)> {
     var found = List<(V, Rest.Key)>()
 
     // Otherwise it could walk a vast product of the first keys, to find that a later one has no
     // values.
     if @is_empty() { return found }
 
-    for member in @members {
+    for at, member in @members {
+      invariant found.size <= room
+      invariant every key in found {
+        @has(key) and during.has(@position(key)) and not exclude(key)
+      }
+
+      invariant every key in found {
+        any done in @members[..at] { done.value == key.0 }
+      }
+
+      invariant every done in @members[..at] {
+        every tail: Rest.Key {
+          if @rest.has(tail)
+              and done.active.has(@rest.position(tail))
+              and during.has(@rest.position(tail))
+              and not exclude((done.value, tail)) {
+            found.has((done.value, tail))
+          }
+        }
+      }
+
+      invariant every i in 0..found.size {
+        every j in 0..i { @precedes(found[j], found[i]) }
+      }
+
       shared = during.intersection(member.active)
       if shared.is_empty() { continue }
-      tails =
-        try @rest.combinations(shared, room - found.size, tail => exclude((member.value, tail)))
+      tails = @rest.combinations(shared, room - found.size, tail => exclude((member.value, tail)))
+      spec before = found
+      spec added = tails.map(tail => (member.value, tail))
       for tail in take tails { found.push((member.value, tail)) }
+      prove found == before + added
+      if found.size > room { break }
     }
 
     found
@@ -140,12 +303,37 @@ pub Cross<V, Rest> is Grid {
 // occur only in observed pairings, have `key` return them together, as in
 // `(sale.region, sale.shop)`.
 pub fn observed<Row, V: Ordered + Key + Copy>(rows: [Row], key: fn(Row) -> V) -> List<V> {
+  claim every value: V {
+    result.has(value) == any row in rows { key(row) == value }
+  }
+
+  claim is_ascending(result)
+
   var seen = Set<V>()
-  for row in rows { seen.put(key(row)) }
+  for at, row in rows {
+    invariant every value: V {
+      seen.has(value) == any done in rows[..at] { key(done) == value }
+    }
+
+    seen.put(key(row))
+  }
 
   var values = seen.into_list()
   values.sort()
   values
 }
 
-fn distinct<V: Key + Copy>(values: [V]) -> List<V> { Set.of(values).into_list() }
+fn distinct<V: Key + Copy>(values: [V]) -> List<V> {
+  claim result.all_distinct(value => value)
+  claim every value: V { result.has(value) == values.has(value) }
+  claim every i in 0..result.size {
+    every j in 0..i { is_listed_before(values, result[j], result[i]) }
+  }
+
+  Set.of(values).into_list()
+}
+
+// Both values are in the list, and the first place of `a` is before that of `b`.
+pub spec fn is_listed_before<V: Equal>(values: [V], a: V, b: V) -> Bool {
+  values.find(a) is some(i) and values.find(b) is some(j) and i < j
+}
