@@ -6,7 +6,7 @@ pub module
 
 import ./runs { Run, Runs }
 
-part grids, lifetimes
+part grids, groups, lifetimes
 
 // One of the caller's rows, or a filler that stands in for a missing one.
 pub data Entry<Row> { row: Row, is_filler: Bool }
@@ -53,6 +53,46 @@ pub fn fill_gaps<Row: Copy + Owned, G: Grid, E>(
   filler: fn(G.Key) -> Row fails E,
   exclude: fn(G.Key) -> Bool = exclude_nothing,
 ) -> Completed<Row> fails TooManyRows | WrongFiller<G.Key> | E {
+  // Each of the rows comes back unmarked, as often as it went in, and no other row does.
+  claim if succeeds {
+    every row: Row {
+      real_copies(result.entries, row) + result.unexpected.count_of(row) == rows.count_of(row)
+    }
+  }
+
+  claim if succeeds {
+    identical(result.unexpected, rows.filter(row => not is_expected(grid, key(row), exclude)))
+  }
+
+  // Entries are only for expected combinations, and fillers only for those that have no real row.
+  claim if succeeds {
+    every entry in result.entries {
+      is_expected(grid, key(entry.row), exclude)
+        and entry.is_filler == not any row in rows { key(row) == key(entry.row) }
+    }
+  }
+
+  // No gap is left.
+  claim if succeeds {
+    every combination: G.Key {
+      if is_expected(grid, combination, exclude) {
+        any entry in result.entries { key(entry.row) == combination }
+      }
+    }
+  }
+
+  // The entries are in the grid's order, and only real rows share a combination.
+  claim if succeeds {
+    every i, later in result.entries {
+      every earlier in result.entries[..i] {
+        grid.precedes(key(earlier.row), key(later.row))
+          or (key(earlier.row) == key(later.row) and not earlier.is_filler and not later.is_filler)
+      }
+    }
+  }
+
+  claim if succeeds { result.entries.size + result.unexpected.size <= limit }
+
   if rows.size > limit { fail TooManyRows { limit } }
 
   // Each combination gets at least one row, so a vast grid is refused without being listed.
@@ -60,51 +100,30 @@ pub fn fill_gaps<Row: Copy + Owned, G: Grid, E>(
   if expected.size > limit { fail TooManyRows { limit } }
 
   Placement { groups, unexpected } = place_rows(rows, expected, key)
-  gap_count = groups.count((_, group) => group.is_empty())
-  if gap_count > limit - rows.size { fail TooManyRows { limit } }
+  if gap_count(groups) > limit - rows.size { fail TooManyRows { limit } }
 
-  var entries = List<Entry<Row>>()
-  for combination, group in take groups {
-    if group.is_empty() {
-      entries.push(Entry { row: make_filler(combination, key, filler), is_filler: true })
-    }
-
-    for row in take group { entries.push(Entry { row, is_filler: false }) }
+  prove every combination, group in groups {
+    group.is_empty() == not any row in rows { key(row) == combination }
   }
 
-  Completed { entries, unexpected }
+  prove every combination, _ in groups { is_expected(grid, combination, exclude) }
+  prove every i, group in groups.values() {
+    every row in group { key(row) == groups.keys()[i] }
+  }
+
+  Completed { entries: fill_groups(groups, key, filler), unexpected }
 }
 
 // The default for the `exclude` of `fill_gaps`.
 pub fn exclude_nothing<K>(_combination: K) -> Bool { false }
 
-// Each expected combination has a group of real rows, which is empty if it needs a filler.
-type Placement<K: Key, Row> { groups: Map<K, List<Row>>, unexpected: List<Row> }
+// The claims above are written in terms of these definitions, which are never compiled.
 
-fn place_rows<Row: Copy, K: Key>(
-  rows: [Row],
-  take expected: List<K>,
-  key: fn(Row) -> K,
-) -> Placement<K, Row> {
-  var groups = Map<K, List<Row>>(), unexpected = List<Row>()
-  groups.reserve(expected.size)
-  for combination in take expected { groups.put(combination, []) }
-
-  for row in rows {
-    if edit groups.get(key(row)) is some(group) { group.push(row) } else { unexpected.push(row) }
-  }
-
-  Placement { groups, unexpected }
+pub spec fn is_expected<G: Grid>(grid: G, combination: G.Key, exclude: fn(G.Key) -> Bool) -> Bool {
+  grid.has(combination) and not exclude(combination)
 }
 
-// A filler with another key would leave its gap open, and could be a row that mustn't exist.
-fn make_filler<Row, K: Key + Copy + Owned, E>(
-  wanted: K,
-  key: fn(Row) -> K,
-  filler: fn(K) -> Row fails E,
-) -> Row fails WrongFiller<K> | E {
-  row = filler(wanted)
-  made = key(row)
-  if made != wanted { fail WrongFiller { wanted, made } }
-  row
+// How many of the entries are this row, and aren't marked as fillers.
+pub spec fn real_copies<Row>(entries: [Entry<Row>], row: Row) -> Int {
+  entries.count(entry => not entry.is_filler and identical(entry.row, row))
 }

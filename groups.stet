@@ -1,0 +1,175 @@
+// Sorts the caller's rows into a group for each expected combination, and fills the empty groups.
+
+part of complete
+
+// Each expected combination has a group of real rows, which is empty if it needs a filler.
+type Placement<K: Key, Row> { groups: Map<K, List<Row>>, unexpected: List<Row> }
+
+fn place_rows<Row: Copy, K: Key + Copy>(
+  rows: [Row],
+  take expected: List<K>,
+  key: fn(Row) -> K,
+) -> Placement<K, Row> {
+  proved require expected.all_distinct(combination => combination)
+  claim result.groups.keys() == old expected
+  claim every combination, group in result.groups {
+    identical(group, rows.filter(row => key(row) == combination))
+  }
+
+  claim identical(result.unexpected, rows.filter(row => not (old expected).has(key(row))))
+  claim row_count(result.groups) + result.unexpected.size == rows.size
+  claim every row: Row {
+    copies(result.groups, row) + result.unexpected.count_of(row) == rows.count_of(row)
+  }
+
+  var groups = Map<K, List<Row>>(), unexpected = List<Row>()
+  groups.reserve(expected.size)
+  for at, combination in take expected {
+    invariant groups.keys() == (old expected)[..at]
+    invariant every _, group in groups { group.is_empty() }
+
+    groups.put(combination, [])
+  }
+
+  for at, row in rows {
+    invariant groups.keys() == old expected
+    invariant every combination, group in groups {
+      identical(group, rows[..at].filter(done => key(done) == combination))
+    }
+
+    invariant identical(unexpected, rows[..at].filter(done => not (old expected).has(key(done))))
+    invariant row_count(groups) + unexpected.size == at
+    invariant every other: Row {
+      copies(groups, other) + unexpected.count_of(other) == rows[..at].count_of(other)
+    }
+
+    if edit groups.get(key(row)) is some(group) { group.push(row) } else { unexpected.push(row) }
+  }
+
+  Placement { groups, unexpected }
+}
+
+fn gap_count<Row, K: Key>(groups: Map<K, List<Row>>) -> Int {
+  groups.count((_, group) => group.is_empty())
+}
+
+// Turns the groups into entries, with a filler for each one that's empty.
+fn fill_groups<Row: Copy + Owned, K: Key + Copy + Owned, E>(
+  take groups: Map<K, List<Row>>,
+  key: fn(Row) -> K,
+  filler: fn(K) -> Row fails E,
+) -> List<Entry<Row>> fails WrongFiller<K> | E {
+  spec keys = (old groups).keys()
+  spec lists = (old groups).values()
+  spec are_keyed = every i, group in lists {
+    every row in group { key(row) == keys[i] }
+  }
+
+  claim if succeeds {
+    result.size == lists.sum(group => group.size) + lists.count(group => group.is_empty())
+  }
+
+  claim if succeeds {
+    every row: Row {
+      real_copies(result, row) == lists.sum(group => group.count_of(row))
+    }
+  }
+
+  claim if succeeds and are_keyed {
+    every entry in result {
+      (old groups).get(key(entry.row)) is some(group) and entry.is_filler == group.is_empty()
+    }
+  }
+
+  claim if succeeds and are_keyed {
+    every wanted in keys {
+      any entry in result { key(entry.row) == wanted }
+    }
+  }
+
+  claim if succeeds and are_keyed { are_in_order(result, keys, key) }
+
+  var entries = List<Entry<Row>>()
+  for at, (combination, group) in take groups.into_list() {
+    invariant entries.size
+      == lists[..at].sum(done => done.size) + lists[..at].count(done => done.is_empty())
+    invariant every row: Row {
+      real_copies(entries, row) == lists[..at].sum(done => done.count_of(row))
+    }
+
+    invariant if are_keyed {
+      every entry in entries {
+        any i in 0..at {
+          key(entry.row) == keys[i] and entry.is_filler == lists[i].is_empty()
+        }
+      }
+    }
+
+    invariant if are_keyed {
+      every i in 0..at {
+        any entry in entries { key(entry.row) == keys[i] }
+      }
+    }
+
+    invariant if are_keyed { are_in_order(entries, keys, key) }
+
+    prove combination == keys[at] and identical(group, lists[at])
+    prove if are_keyed {
+      every entry in entries {
+        any i in 0..at { key(entry.row) == keys[i] }
+      }
+    }
+
+    spec before = entries
+    if group.is_empty() {
+      entries.push(Entry { row: make_filler(combination, key, filler), is_filler: true })
+    } else {
+      for row in take group { entries.push(Entry { row, is_filler: false }) }
+      prove identical(entries, before + lists[at].map(row => Entry { row, is_filler: false }))
+    }
+
+    prove if are_keyed {
+      every i in before.size..entries.size { key(entries[i].row) == keys[at] }
+    }
+  }
+
+  entries
+}
+
+// A filler with another key would leave its gap open, and could be a row that mustn't exist.
+fn make_filler<Row, K: Key + Copy + Owned, E>(
+  wanted: K,
+  key: fn(Row) -> K,
+  filler: fn(K) -> Row fails E,
+) -> Row fails WrongFiller<K> | E {
+  claim if succeeds { key(result) == wanted }
+
+  row = filler(wanted)
+  made = key(row)
+  if made != wanted { fail WrongFiller { wanted, made } }
+  row
+}
+
+spec fn row_count<Row: Copy, K: Key>(groups: Map<K, List<Row>>) -> Int {
+  groups.values().sum(group => group.size)
+}
+
+spec fn copies<Row: Copy, K: Key>(groups: Map<K, List<Row>>, row: Row) -> Int {
+  groups.values().sum(group => group.count_of(row))
+}
+
+// The entries follow the order of the keys, and only real rows share a key.
+spec fn are_in_order<Row, K: Equal>(entries: [Entry<Row>], keys: [K], key: fn(Row) -> K) -> Bool {
+  every i in 0..entries.size {
+    every j in 0..i {
+      (key(entries[j].row) == key(entries[i].row)
+          and not entries[j].is_filler
+          and not entries[i].is_filler)
+        or any b in 0..keys.size {
+          any a in 0..b {
+            key(entries[j].row) == keys[a] and key(entries[i].row) == keys[b]
+          }
+        }
+    }
+  }
+}
