@@ -68,7 +68,7 @@ pub fn fill_gaps<Row: Copy + Owned, G: Grid, E>(
   claim if succeeds {
     every entry in result.entries {
       is_expected(grid, key(entry.row), exclude)
-        and entry.is_filler == not any row in rows { key(row) == key(entry.row) }
+        and entry.is_filler == not has_row(rows, key(entry.row), key)
     }
   }
 
@@ -92,18 +92,45 @@ pub fn fill_gaps<Row: Copy + Owned, G: Grid, E>(
   }
 
   claim if succeeds { result.entries.size + result.unexpected.size <= limit }
+  claim if fails TooManyRows(_) { make_filler never called } except [key, filler, exclude]
 
+  // A refusal is never a false alarm: there really are too many gaps.
+  claim if fails TooManyRows(_) {
+    any gaps: List<G.Key> {
+      are_gaps(gaps, rows, grid, key, exclude) and rows.size + gaps.size > limit
+    }
+  }
+
+  prove are_gaps([], rows, grid, key, exclude)
   if rows.size > limit { fail TooManyRows { limit } }
 
   // Each combination gets at least one row, so a vast grid is refused without being listed.
   expected = grid.combinations(Runs.below(grid.times().size), limit, exclude)
+  prove are_gaps(gaps_among(expected, rows, key), rows, grid, key, exclude)
+  prove expected.size <= rows.size + gaps_among(expected, rows, key).size by {
+    pigeonhole(
+      expected.filter(combination => has_row(rows, combination, key)),
+      combination => combination,
+      rows.map(key),
+    )
+  }
+
   if expected.size > limit { fail TooManyRows { limit } }
 
+  prove every row in rows {
+    expected.has(key(row)) == is_expected(grid, key(row), exclude)
+  }
+
   Placement { groups, unexpected } = place_rows(rows, expected, key)
+  prove identical(unexpected, rows.filter(row => not is_expected(grid, key(row), exclude)))
+  prove gap_count(groups) == gaps_among(groups.keys(), rows, key).size by {
+    empty_groups_are_gaps(groups.keys(), groups.values(), rows, key)
+  }
+
   if gap_count(groups) > limit - rows.size { fail TooManyRows { limit } }
 
   prove every combination, group in groups {
-    group.is_empty() == not any row in rows { key(row) == combination }
+    group.is_empty() == not has_row(rows, combination, key)
   }
 
   prove every combination, _ in groups { is_expected(grid, combination, exclude) }
@@ -121,6 +148,27 @@ pub fn exclude_nothing<K>(_combination: K) -> Bool { false }
 
 pub spec fn is_expected<G: Grid>(grid: G, combination: G.Key, exclude: fn(G.Key) -> Bool) -> Bool {
   grid.has(combination) and not exclude(combination)
+}
+
+pub spec fn has_row<Row, K: Equal>(rows: [Row], combination: K, key: fn(Row) -> K) -> Bool {
+  any row in rows { key(row) == combination }
+}
+
+// These are different expected combinations, and none of them has a row.
+pub spec fn are_gaps<Row, G: Grid>(
+  gaps: [G.Key],
+  rows: [Row],
+  grid: G,
+  key: fn(Row) -> G.Key,
+  exclude: fn(G.Key) -> Bool,
+) -> Bool {
+  gaps.all_distinct(gap => gap) and every gap in gaps {
+    is_expected(grid, gap, exclude) and not has_row(rows, gap, key)
+  }
+}
+
+spec fn gaps_among<Row, K: Equal + Copy>(combinations: [K], rows: [Row], key: fn(Row) -> K) -> [K] {
+  combinations.filter(combination => not has_row(rows, combination, key))
 }
 
 // How many of the entries are this row, and aren't marked as fillers.

@@ -49,7 +49,9 @@ fn place_rows<Row: Copy, K: Key + Copy>(
   Placement { groups, unexpected }
 }
 
-fn gap_count<Row, K: Key>(groups: Map<K, List<Row>>) -> Int {
+fn gap_count<Row: Copy, K: Key>(groups: Map<K, List<Row>>) -> Int {
+  claim result == groups.values().count(group => group.is_empty())
+
   groups.count((_, group) => group.is_empty())
 }
 
@@ -171,5 +173,20 @@ spec fn are_in_order<Row, K: Equal>(entries: [Entry<Row>], keys: [K], key: fn(Ro
           }
         }
     }
+  }
+}
+
+proof fn empty_groups_are_gaps<Row, K: Equal + Copy>(
+  keys: [K],
+  lists: [List<Row>],
+  rows: [Row],
+  key: fn(Row) -> K,
+) {
+  require keys.size == lists.size
+  require every i, group in lists { group.is_empty() == not has_row(rows, keys[i], key) }
+  claim lists.count(group => group.is_empty()) == gaps_among(keys, rows, key).size
+
+  if keys.size > 0 {
+    empty_groups_are_gaps(keys[..keys.size - 1], lists[..keys.size - 1], rows, key)
   }
 }

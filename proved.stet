@@ -1,12 +1,87 @@
 // Generic code is proved for the types and closures that the package gives it, so this file calls
-// it with some. It has no "pub module" line, so the package's users can't import it.
+// it with some whose answers can be anything. It has no "pub module" line, so the package's users
+// can't import it.
 
-import ./complete { Cross, Lifetime, Listed, Timeline, cross }
+import ./complete { Completed, Lifetime, cross, fill_gaps, listed, timeline }
 
-pub fn shops_over_time(
-  shops: [Text],
-  rest: Cross<Int, Timeline<Int>>,
-  lifetimes: Map<Text, Lifetime<Int>>,
-) -> Cross<Text, Cross<Int, Timeline<Int>>> {
-  cross(shops, rest, active: shop => lifetimes.get(shop) else Lifetime.always())
+pub data Sale { shop: Text, product: Int, day: Int, units: Int }
+
+// The harm that must never happen, from the caller's own lists to the result, with no word of
+// grids: a made-up sale that couldn't have taken place, or that stands beside a real one.
+pub fn complete_sales(
+  sales: [Sale],
+  shops: Map<Text, Lifetime<Int>>,
+  products: Map<Int, Lifetime<Int>>,
+  days: [Int],
+  impossible: Set<(Text, (Int, Int))>,
+  limit: Int,
+) -> Completed<Sale> {
+  claim if succeeds {
+    every entry in result.entries {
+      if entry.is_filler {
+        days.has(entry.row.day)
+          and shops.get(entry.row.shop) is some(open)
+          and open.covers(entry.row.day)
+          and products.get(entry.row.product) is some(stocked)
+          and stocked.covers(entry.row.day)
+          and not impossible.has((entry.row.shop, (entry.row.product, entry.row.day)))
+          and not any sale in sales {
+            sale.shop == entry.row.shop
+              and sale.product == entry.row.product
+              and sale.day == entry.row.day
+          }
+      }
+    }
+  }
+
+  // Nor is a day on which a sale could have taken place left out, which would skew an average.
+  claim if succeeds {
+    every shop, open in shops {
+      every product, stocked in products {
+        every day in days {
+          if open.covers(day)
+              and stocked.covers(day)
+              and not impossible.has((shop, (product, day))) {
+            any entry in result.entries {
+              entry.row.shop == shop and entry.row.product == product and entry.row.day == day
+            }
+          }
+        }
+      }
+    }
+  }
+
+  by_product = cross(
+    products.keys(),
+    timeline(days),
+    active: product => products.get(product) else Lifetime.always(),
+  )
+  grid = cross(shops.keys(), by_product, active: shop => shops.get(shop) else Lifetime.always())
+  fill_gaps(
+    sales,
+    grid,
+    limit,
+    key: sale => (sale.shop, (sale.product, sale.day)),
+    filler: ((shop, (product, day))) => Sale { shop, product, day, units: 0 },
+    exclude: combination => impossible.has(combination),
+  )
 }
+
+// A grid with no timeline, and a filler that may fail or have the wrong key.
+pub fn complete_pairs(
+  rows: [(Int, Int, Text)],
+  firsts: [Int],
+  seconds: [Int],
+  fillers: Map<(Int, Int), (Int, Int, Text)>,
+  limit: Int,
+) -> Completed<(Int, Int, Text)> {
+  fill_gaps(
+    rows,
+    cross(firsts, listed(seconds)),
+    limit,
+    key: row => (row.0, row.1),
+    filler: pair => fillers.get(pair) else fail NoFiller {},
+  )
+}
+
+pub data NoFiller {}
