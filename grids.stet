@@ -75,8 +75,6 @@ pub Timeline<T> is Grid {
   fn combinations(self, during: Runs, _room: Int, exclude: fn(T) -> Bool) -> List<T> {
     var found = List<T>()
     for at, run in during.list {
-      invariant is_ascending(found)
-      invariant every time in found { @has(time) and during.has(@position(time)) }
       invariant every time in found { not exclude(time) }
       invariant every time in found {
         every later in during.list[at..] { @position(time) < later.from }
@@ -92,7 +90,6 @@ pub Timeline<T> is Grid {
       for position in run.from..run.to {
         invariant is_ascending(found)
         invariant every time in found { @has(time) and during.has(@position(time)) }
-        invariant every time in found { not exclude(time) }
         invariant every time in found { @position(time) < position }
         invariant every earlier in 0..position {
           if during.has(earlier) {
@@ -259,7 +256,6 @@ pub Cross<V, Rest> is Grid {
     if @is_empty() { return found }
 
     for at, member in @members {
-      invariant found.size <= room
       invariant every key in found {
         @has(key) and during.has(@position(key)) and not exclude(key)
       }

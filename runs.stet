@@ -34,6 +34,7 @@ internal fn Runs.union(runs: [Run]) -> Runs {
   ascending = runs.sorted_by(each => each.from)
   var list = List<Run>()
   for at, run in ascending {
+    // The list is finished, apart from its last run, which a later one may extend.
     invariant are_tidy(list)
     invariant every done in list {
       every later in ascending[at..] { done.from <= later.from }
@@ -61,7 +62,6 @@ internal fn Runs.intersection(self, other: Runs) -> Runs {
   var list = List<Run>(), i = 0, j = 0
   while i < @list.size and j < other.list.size {
     decreases @list.size - i + other.list.size - j
-    invariant 0 <= i <= @list.size and 0 <= j <= other.list.size and are_tidy(list)
     invariant if i < @list.size and j < other.list.size {
       every done in list { done.to <= max(@list[i].from, other.list[j].from) }
     }
