@@ -101,6 +101,10 @@ pub fn fill_gaps<Row: Copy + Owned, G: Grid, E>(
     }
   }
 
+  claim if fails WrongFiller(wrong) {
+    wrong.made != wrong.wanted and wrong.made == key(filler(wrong.wanted))
+  }
+
   prove are_gaps([], rows, grid, key, exclude)
   if rows.size > limit { fail TooManyRows { limit } }
 
@@ -142,7 +146,11 @@ pub fn fill_gaps<Row: Copy + Owned, G: Grid, E>(
 }
 
 // The default for the `exclude` of `fill_gaps`.
-pub fn exclude_nothing<K>(_combination: K) -> Bool { false }
+pub fn exclude_nothing<K>(_combination: K) -> Bool {
+  claim not result
+
+  false
+}
 
 // The claims above are written in terms of these definitions, which are never compiled.
 

@@ -90,6 +90,9 @@ fn fill_groups<Row: Copy + Owned, K: Key + Copy + Owned, E>(
   }
 
   claim if succeeds and are_keyed { are_in_order(result, keys, key) }
+  claim if fails WrongFiller(wrong) {
+    wrong.made != wrong.wanted and wrong.made == key(filler(wrong.wanted))
+  }
 
   var entries = List<Entry<Row>>()
   for at, (combination, group) in take groups.into_list() {
@@ -145,6 +148,9 @@ fn make_filler<Row, K: Key + Copy + Owned, E>(
   filler: fn(K) -> Row fails E,
 ) -> Row fails WrongFiller<K> | E {
   claim if succeeds { key(result) == wanted }
+  claim if fails WrongFiller(wrong) {
+    wrong.made != wrong.wanted and wrong.made == key(filler(wrong.wanted))
+  }
 
   row = filler(wanted)
   made = key(row)

@@ -90,7 +90,11 @@ pub fn Lifetime.overlap(self, other: Lifetime<T>) -> Lifetime<T> {
 }
 
 // The default for the `active` of `cross`.
-pub fn always_active<V, T: Ordered + Copy + Owned>(_value: V) -> Lifetime<T> { Lifetime.always() }
+pub fn always_active<V, T: Ordered + Copy + Owned>(_value: V) -> Lifetime<T> {
+  claim every time: T { result.covers(time) }
+
+  Lifetime.always()
+}
 
 // Returns the positions of the times that are in the lifetime.
 fn Lifetime.positions(self, times: [T]) -> Runs {

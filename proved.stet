@@ -2,7 +2,7 @@
 // it with some whose answers can be anything. It has no "pub module" line, so the package's users
 // can't import it.
 
-import ./complete { Completed, Lifetime, cross, fill_gaps, listed, timeline }
+import ./complete { Completed, Lifetime, TooManyRows, cross, fill_gaps, listed, timeline }
 
 pub data Sale { shop: Text, product: Int, day: Int, units: Int }
 
@@ -33,6 +33,9 @@ pub fn complete_sales(
       }
     }
   }
+
+  // Only the limit can refuse it.
+  claim succeeds or fails TooManyRows(_)
 
   // Nor is a day on which a sale could have taken place left out, which would skew an average.
   claim if succeeds {
