@@ -12,3 +12,11 @@
 4. Every expected combination has its real rows, or else exactly one filler. No other combination is expected, so keys that occur only in observed pairings are never paired in a new way.
 5. If the output would exceed my limit, the call refuses before it makes any filler. If it would fit, the limit refuses nothing.
 6. The rows come back in the order of their keys.
+
+## Other rules
+- A value or a time that's listed more than once counts once, and a value keeps its first place.
+- Unexpected rows keep the order that they came in.
+- A key with no values, or a timeline with no times, expects nothing, so every row is then unexpected.
+- A lifetime with no spans is never active. Its spans may overlap, and their ends needn't be on the timeline.
+- A lifetime is compared with each time as it's listed. If a month is listed by its first day, a shop that opened on the 15th isn't active in that month, so use `time.YearMonth` for both.
+- A negative limit refuses every call.

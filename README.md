@@ -1,3 +1,76 @@
 # complete
 
-A Stet package that adds the rows a list should have had for every expected combination of keys.
+A Stet package that adds the rows a list should have had. Sales records leave out the days when a shop sold none of a product, so averages come out too high. You describe the combinations of keys that you expect, and get your rows back in order, with a marked filler in each gap.
+
+Add it to your program with `stet add PATH/TO/THIS/FOLDER local/complete`.
+
+```stet
+import local/complete { Lifetime, cross, fill_gaps, observed, timeline }
+
+data Sale { shop: Text, product: Text, day: Int, units: Int }
+
+fn main() {
+  sales = [
+    Sale { shop: "York", product: "tea", day: 3, units: 4 },
+    Sale { shop: "Bath", product: "ice", day: 1, units: 9 },
+    Sale { shop: "York", product: "tea", day: 1, units: 1 },
+  ]
+
+  // Every shop, with every product, on every day. York opened on day 2.
+  shops = observed(sales, sale => sale.shop)
+  grid = cross(shops, cross(["ice", "tea"], timeline([1, 2, 3])), active: shop => {
+    if shop == "York" { Lifetime.since(2) } else { Lifetime.always() }
+  })
+
+  completed = fill_gaps(
+    sales,
+    grid,
+    limit: 10_000,
+    key: sale => (sale.shop, (sale.product, sale.day)),
+    filler: ((shop, (product, day))) => Sale { shop, product, day, units: 0 },
+    exclude: ((shop, (product, _))) => shop == "York" and product == "ice",
+  )
+
+  for entry in completed.entries { Console.print("{entry.row} is_filler={entry.is_filler}") }
+  for sale in completed.unexpected { Console.print("unexpected: {sale}") }
+}
+```
+
+This prints six rows for Bath and two for York, of which six are fillers. York's sale on day 1 is printed as unexpected, since the shop wasn't open. demo/main.stet is a longer example, with dates and nested keys.
+
+## Describing the combinations
+| Call | What it's for |
+|-|-|
+| `timeline(times)` | The last key, if it's a time: dates, months, numbers or anything else that's ordered, apart from floats. They're sorted for you. |
+| `listed(values)` | The last key, if there's no time. Its values keep your order. |
+| `cross(values, rest, active:)` | One more key, which crosses freely with the grid `rest`. Its values keep your order. `active` is optional, and gives each value's lifetime. |
+| `observed(rows, key)` | The values that a key has in your rows, sorted, to pass to one of those. |
+
+- **A combination has the shape of its grid.** One of `cross(shops, cross(products, timeline(days)))` is `(shop, (product, day))`. There can be any number of keys.
+- **Nested keys go together as one value.** With `observed(sales, sale => (sale.region, sale.shop))`, no shop is ever put in another region. A list of pairs of your own works too.
+- **A lifetime** is `Lifetime.always()`, `since(first)`, `until(last)`, `between(first, last)`, or `during(spans)` for something that comes and goes, as in `Lifetime.during([Span { last: 5 }, Span { first: 9 }])`. Both ends are included, and an end that's `none` is open. `between` and `during` fail with `BackwardSpan` if a span ends before it starts. For nested keys that each have a lifetime, use `a.overlap(b)`.
+
+## Filling the gaps
+`fill_gaps(rows, grid, limit, key, filler, exclude:)` expects a combination if it's in the grid, all of its keys are active at its time, and the optional `exclude` doesn't return true for it. It returns two lists, and each of your rows is in one of them:
+- `entries` has the real rows and the fillers, ordered by the first key, then the second and so on. Each entry has a `row` and `is_filler`.
+- `unexpected` has the real rows whose combinations weren't expected. Look at it, or your totals will miss them.
+
+It fails with `TooManyRows` if the two together would have more than `limit` rows, and with `WrongFiller` if `filler` makes a row whose key isn't the one that was asked for. A failure of `filler` itself reaches you as it is.
+
+Memory depends on your rows, your lists of values and the limit, and not on the size of the full product. Completing 730,000 sales to 3.6 million rows took under 2 seconds and 1 GB. The limit doesn't bound the time that's spent on combinations that turn out not to be expected: `exclude` is asked about each active one, and values whose lifetimes don't meet cost a step each. So if only a few pairs of a huge product can exist, list those pairs as one nested key.
+
+## What's proved
+When `fill_gaps` returns:
+- Every original row comes back unchanged and unmarked, exactly as often as it went in, and every other row is marked as a filler.
+- No filler is for an excluded combination, outside a lifetime, or beside a real row. Every expected combination has its real rows or else one filler, and `unexpected` has just the rows that weren't expected. That your `filler` made a row with the right key is checked on every call.
+- The entries are in the grid's order, and the output is within the limit.
+
+It refuses for the limit only if the output really would be over it, and then it has made no filler.
+
+The proofs are checked for the types and functions in proved.stet, the demo and test/large.stet, which have grids of two and three keys. They suppose that your functions give the same answer each time that they're asked.
+
+## What's only tested
+- Other types and shapes of grid. tests/model.tests compares the whole package with a slow model, on generated sales.
+- That rows which share a combination stay in the order that they came in.
+- That `filler` is called once for each gap, in order, and that its failure reaches you.
+- That it doesn't panic, and its speed: a vast grid is refused at once, and test/large.stet completes a year of sales.
