@@ -29,10 +29,11 @@ TooManyRows is Shown {
   }
 }
 
-// The caller's function was asked for a row with one key, and made a row with another.
-pub data WrongFiller<K> { wanted: K, made: K }
+// The caller's function was asked for a row with one key, and made a row with another. This doesn't
+// hold the keys, since a caller's function can't fail with one generic type for two kinds of key.
+pub data WrongFiller {}
 
-WrongFiller<K> is Shown {
+WrongFiller is Shown {
   fn text(self) -> LogLine { "a filler doesn't have the key that it was made for" }
 }
 
@@ -52,7 +53,7 @@ pub fn fill_gaps<Row: Copy + Owned, G: Grid, E>(
   key: fn(Row) -> G.Key,
   filler: fn(G.Key) -> Row fails E,
   exclude: fn(G.Key) -> Bool = exclude_nothing,
-) -> Completed<Row> fails TooManyRows | WrongFiller<G.Key> | E {
+) -> Completed<Row> fails TooManyRows | WrongFiller | E {
   // Each of the rows comes back unmarked, as often as it went in, and no other row does.
   claim if succeeds {
     every row: Row {
@@ -101,8 +102,8 @@ pub fn fill_gaps<Row: Copy + Owned, G: Grid, E>(
     }
   }
 
-  claim if fails WrongFiller(wrong) {
-    wrong.made != wrong.wanted and wrong.made == key(filler(wrong.wanted))
+  claim if fails WrongFiller(_) {
+    any combination: G.Key { filler(combination) returns row and key(row) != combination }
   }
 
   prove are_gaps([], rows, grid, key, exclude)

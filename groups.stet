@@ -60,7 +60,7 @@ fn fill_groups<Row: Copy + Owned, K: Key + Copy + Owned, E>(
   take groups: Map<K, List<Row>>,
   key: fn(Row) -> K,
   filler: fn(K) -> Row fails E,
-) -> List<Entry<Row>> fails WrongFiller<K> | E {
+) -> List<Entry<Row>> fails WrongFiller | E {
   spec keys = (old groups).keys()
   spec lists = (old groups).values()
   spec are_keyed = every i, group in lists {
@@ -90,8 +90,8 @@ fn fill_groups<Row: Copy + Owned, K: Key + Copy + Owned, E>(
   }
 
   claim if succeeds and are_keyed { are_in_order(result, keys, key) }
-  claim if fails WrongFiller(wrong) {
-    wrong.made != wrong.wanted and wrong.made == key(filler(wrong.wanted))
+  claim if fails WrongFiller(_) {
+    any combination: K { filler(combination) returns row and key(row) != combination }
   }
 
   var entries = List<Entry<Row>>()
@@ -146,15 +146,12 @@ fn make_filler<Row, K: Key + Copy + Owned, E>(
   wanted: K,
   key: fn(Row) -> K,
   filler: fn(K) -> Row fails E,
-) -> Row fails WrongFiller<K> | E {
+) -> Row fails WrongFiller | E {
   claim if succeeds { key(result) == wanted }
-  claim if fails WrongFiller(wrong) {
-    wrong.made != wrong.wanted and wrong.made == key(filler(wrong.wanted))
-  }
+  claim if fails WrongFiller(_) { key(filler(wanted)) != wanted }
 
   row = filler(wanted)
-  made = key(row)
-  if made != wanted { fail WrongFiller { wanted, made } }
+  if key(row) != wanted { fail WrongFiller {} }
   row
 }
 

@@ -9,11 +9,11 @@ pub data Span<T> { first: T? = none, last: T? = none }
 // each lifetime that went into an overlap.
 pub type Lifetime<T: Ordered + Copy + Owned> { requirements: List<List<Span<T>>> }
 
-// A span ends before it starts. Taking that as empty would hide a pair of swapped dates, and
-// silently leave gaps unfilled.
-pub data BackwardSpan<T> { first: T, last: T }
+// The span at this index ends before it starts. Taking that as empty would hide a pair of swapped
+// dates, and silently leave gaps unfilled.
+pub data BackwardSpan { index: Int }
 
-BackwardSpan<T> is Shown {
+BackwardSpan is Shown {
   fn text(self) -> LogLine { "a span of a lifetime ends before it starts" }
 }
 
@@ -52,7 +52,7 @@ pub fn Lifetime.until(last: T) -> Lifetime<T> {
 }
 
 // Active from `first` through `last`. An end that's none is open.
-pub fn Lifetime.between(first: T?, last: T?) -> Lifetime<T> fails BackwardSpan<T> {
+pub fn Lifetime.between(first: T?, last: T?) -> Lifetime<T> fails BackwardSpan {
   claim fails == Span { first, last }.is_backward()
   claim if succeeds {
     every time: T { result.covers(time) == Span { first, last }.covers(time) }
@@ -63,7 +63,7 @@ pub fn Lifetime.between(first: T?, last: T?) -> Lifetime<T> fails BackwardSpan<T
 
 // Active in each of the spans, which may be in any order, and may overlap. With none, it's never
 // active.
-pub fn Lifetime.during(spans: [Span<T>]) -> Lifetime<T> fails BackwardSpan<T> {
+pub fn Lifetime.during(spans: [Span<T>]) -> Lifetime<T> fails BackwardSpan {
   claim fails == any span in spans { span.is_backward() }
   claim if succeeds {
     every time: T {
@@ -71,9 +71,9 @@ pub fn Lifetime.during(spans: [Span<T>]) -> Lifetime<T> fails BackwardSpan<T> {
     }
   }
 
-  for span in spans {
+  for index, span in spans {
     if span.first is some(first) and span.last is some(last) and last < first {
-      fail BackwardSpan { first, last }
+      fail BackwardSpan { index }
     }
   }
 

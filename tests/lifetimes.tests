@@ -39,11 +39,11 @@ test "an overlap is active only while both lifetimes are" {
 }
 
 test "a span that ends before it starts is refused" {
-  expect Lifetime<Int>.between(2, 1) fails BackwardSpan { first: 2, last: 1 }
+  expect Lifetime<Int>.between(2, 1) fails BackwardSpan { index: 0 }
   expect cross([0], timeline([1]), active: _ => Lifetime.during([
     Span {},
     Span { first: 9, last: 8 },
-  ])) fails BackwardSpan { first: 9, last: 8 }
+  ])) fails BackwardSpan { index: 1 }
 }
 
 test "a combination is expected only while all of its keys are active" {
@@ -86,3 +86,15 @@ test "times outside a lifetime cost nothing, and take none of the limit" {
     ..,
   }
 }
+
+// This only compiles if the package's failures are the same for every type of key and time.
+fn count_entries_of_two_grids() -> Int {
+  by_number = cross([0], timeline([1, 2]), active: _ => Lifetime.between(2, 2))
+  day = date("2027-01-01")
+  by_date = cross([0], timeline([day]), active: _ => Lifetime.between(day, day))
+  first = fill_gaps([], by_number, limit: 1, key: row => row, filler: key => key)
+  second = fill_gaps([], by_date, limit: 1, key: row => row, filler: key => key)
+  first.entries.size + second.entries.size
+}
+
+expect count_entries_of_two_grids() == 2

@@ -74,7 +74,7 @@ test "a filler with the wrong key is refused" {
     limit: 99,
     key: row => row.day,
     filler: _ => reading(7, 0),
-  ) fails WrongFiller { wanted: 2, made: 7 }
+  ) fails WrongFiller {}
 }
 
 data NoEstimate { day: Int }
