@@ -6,6 +6,8 @@ import ./complete { Completed, Lifetime, TooManyRows, cross, fill_gaps, listed, 
 
 pub data Sale { shop: Text, product: Int, day: Int, units: Int }
 
+fn no_sale(shop: Str, product: Int, day: Int) -> Sale { Sale { shop, product, day, units: 0 } }
+
 // The harm that must never happen, from the caller's own lists to the result, with no word of
 // grids: a made-up sale that couldn't have taken place, or that stands beside a real one.
 pub fn complete_sales(
@@ -34,8 +36,9 @@ pub fn complete_sales(
     }
   }
 
-  // Only the limit can refuse it.
+  // Only the limit can refuse it, and then no sale has been made up.
   claim succeeds or fails TooManyRows(_)
+  claim if fails TooManyRows(_) { no_sale never called }
 
   // Nor is a day on which a sale could have taken place left out, which would skew an average.
   claim if succeeds {
@@ -65,7 +68,7 @@ pub fn complete_sales(
     grid,
     limit,
     key: sale => (sale.shop, (sale.product, sale.day)),
-    filler: ((shop, (product, day))) => Sale { shop, product, day, units: 0 },
+    filler: ((shop, (product, day))) => no_sale(shop, product, day),
     exclude: combination => impossible.has(combination),
   )
 }
