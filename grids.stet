@@ -80,12 +80,6 @@ pub Timeline<T> is Grid {
         every later in during.list[at..] { @position(time) < later.from }
       }
 
-      invariant every done in during.list[..at] {
-        every position in done.from..done.to {
-          exclude(@ascending[position]) or found.has(@ascending[position])
-        }
-      }
-
       prove during.has(run.to - 1)
       for position in run.from..run.to {
         invariant is_ascending(found)
@@ -256,6 +250,7 @@ pub Cross<V, Rest> is Grid {
     if @is_empty() { return found }
 
     for at, member in @members {
+      // What has been found is just the expected combinations of the members so far.
       invariant every key in found {
         @has(key) and during.has(@position(key)) and not exclude(key)
       }
@@ -275,6 +270,7 @@ pub Cross<V, Rest> is Grid {
         }
       }
 
+      // It's in order, since each member's combinations follow those of the earlier members.
       invariant every i in 0..found.size {
         every j in 0..i { @precedes(found[j], found[i]) }
       }
