@@ -4,6 +4,8 @@
 
 pub module
 
+must not panic
+
 import ./runs { Run, Runs }
 
 part grids, groups, lifetimes

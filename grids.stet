@@ -80,8 +80,10 @@ pub Timeline<T> is Grid {
         every later in during.list[at..] { @position(time) < later.from }
       }
 
-      prove during.has(run.to - 1)
-      for position in run.from..run.to {
+      // So the `min` never cuts a run short. It's there to remove the guard on the index, which a
+      // `proved require` can't do in a user's build.
+      prove during.has(run.to - 1) and run.to <= @ascending.size
+      for position in run.from..min(run.to, @ascending.size) {
         invariant is_ascending(found)
         invariant every time in found { @has(time) and during.has(@position(time)) }
         invariant every time in found { @position(time) < position }

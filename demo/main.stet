@@ -21,14 +21,16 @@ fn complete_sales(sales: [Sale]) -> complete.Completed<Sale> {
   days = timeline(march(1).through(march(4)))
 
   // Any product may be sold on any day, but ice was dropped after the 2nd.
+  dropped = march(2)
   products = cross(["ice", "tea"], days, active: product => {
-    if product == "ice" { Lifetime.until(march(2)) } else { Lifetime.always() }
+    if product == "ice" { Lifetime.until(dropped) } else { Lifetime.always() }
   })
 
   // A shop is only in the region where it was seen, and York opened on the 2nd.
+  opened = march(2)
   shops = observed(sales, sale => (sale.region, sale.shop))
   grid = cross(shops, products, active: ((_, shop)) => {
-    if shop == "York" { Lifetime.since(march(2)) } else { Lifetime.always() }
+    if shop == "York" { Lifetime.since(opened) } else { Lifetime.always() }
   })
 
   fill_gaps(

@@ -25,10 +25,11 @@ fn main() -> u8 {
   }
 
   // The shops open on the eleventh day, so the first two days of sales are unexpected.
+  opened = days[10]
   grid = cross(
     observed(sales, sale => sale.shop),
     cross(names("product"), timeline(days)),
-    active: _ => Lifetime.since(days[10]),
+    active: _ => Lifetime.since(opened),
   )
 
   wanted_entries = count * count * 355
