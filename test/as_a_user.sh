@@ -1,0 +1,32 @@
+#!/bin/sh
+# Adds the package to a new program, and proves and runs README.md's example there. A user's build
+# checks the package without most of its claims, so it can fail where our own passes.
+set -eu
+
+package=$PWD
+scratch=$(mktemp -d)
+trap 'rm -rf "$scratch"' EXIT
+
+stet new "$scratch/user" tool empty
+cd "$scratch/user"
+rm -f src/*.tests
+stet add "$package" local/complete
+
+# This line also covers what the example calls, so it's refused if the package keeps a guard.
+printf 'must not panic\n\n' > src/main.stet
+awk '/^```stet/ { inside = 1; next } /^```/ { inside = 0 } inside' "$package/README.md" \
+  >> src/main.stet
+stet prove
+stet run src/main.stet > printed
+
+diff - printed <<'END'
+Sale { shop: "Bath", product: "ice", day: 1, units: 9 } is_filler=false
+Sale { shop: "Bath", product: "ice", day: 2, units: 0 } is_filler=true
+Sale { shop: "Bath", product: "ice", day: 3, units: 0 } is_filler=true
+Sale { shop: "Bath", product: "tea", day: 1, units: 0 } is_filler=true
+Sale { shop: "Bath", product: "tea", day: 2, units: 0 } is_filler=true
+Sale { shop: "Bath", product: "tea", day: 3, units: 0 } is_filler=true
+Sale { shop: "York", product: "tea", day: 2, units: 0 } is_filler=true
+Sale { shop: "York", product: "tea", day: 3, units: 4 } is_filler=false
+unexpected: Sale { shop: "York", product: "tea", day: 1, units: 1 }
+END
