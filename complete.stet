@@ -95,6 +95,7 @@ pub fn fill_gaps<Row: Copy + Owned, G: Grid, E>(
   }
 
   claim if succeeds { result.entries.size + result.unexpected.size <= limit }
+  claim if fails TooManyRows(refusal) { refusal.limit == limit }
   claim if fails TooManyRows(_) { make_filler never called } except [key, filler, exclude]
 
   // A refusal is never a false alarm: there really are too many gaps.

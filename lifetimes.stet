@@ -9,8 +9,8 @@ pub data Span<T> { first: T? = none, last: T? = none }
 // each lifetime that went into an overlap.
 pub type Lifetime<T: Ordered + Copy + Owned> { requirements: List<List<Span<T>>> }
 
-// The span at this index ends before it starts. Taking that as empty would hide a pair of swapped
-// dates, and silently leave gaps unfilled.
+// The span at this index is the first that ends before it starts. Taking that as empty would hide a
+// pair of swapped dates, and silently leave gaps unfilled.
 pub data BackwardSpan { index: Int }
 
 BackwardSpan is Shown {
@@ -65,6 +65,10 @@ pub fn Lifetime.between(first: T?, last: T?) -> Lifetime<T> fails BackwardSpan {
 // active.
 pub fn Lifetime.during(spans: [Span<T>]) -> Lifetime<T> fails BackwardSpan {
   claim fails == any span in spans { span.is_backward() }
+  claim if fails BackwardSpan(refusal) {
+    spans.find_where(span => span.is_backward()) == refusal.index
+  }
+
   claim if succeeds {
     every time: T {
       result.covers(time) == any span in spans { span.covers(time) }

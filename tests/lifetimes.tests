@@ -46,6 +46,15 @@ test "a span that ends before it starts is refused" {
   ])) fails BackwardSpan { index: 1 }
 }
 
+test "the refusal names the first backward span, wherever it is" {
+  index = each(0, 1, 2, 3, 300)
+  backward = Span { first: 9, last: 8 }
+  spans = List.filled(index, Span { first: 8, last: 8 }) + [backward, Span {}, backward]
+  expect Lifetime.during(spans) fails BackwardSpan(refusal) and refusal.index == index
+}
+
+expect "{BackwardSpan { index: 2 }}" == "a span of a lifetime ends before it starts"
+
 test "a combination is expected only while all of its keys are active" {
   products = cross([7, 8], timeline([1, 2, 3]), active: product => Lifetime.until(product - 6))
   grid = cross([1, 2], products, active: shop => Lifetime.since(shop))

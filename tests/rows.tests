@@ -77,6 +77,8 @@ test "a filler with the wrong key is refused" {
   ) fails WrongFiller {}
 }
 
+expect "{WrongFiller {}}" == "a filler doesn't have the key that it was made for"
+
 data NoEstimate { day: Int }
 
 test "the filler's own failure reaches the caller" {
