@@ -63,7 +63,8 @@ Memory depends on your rows, your lists of values and the limit, and not on the 
 When `fill_gaps` returns:
 - Every original row comes back unchanged and unmarked, exactly as often as it went in, and every other row is marked as a filler.
 - No filler is for an excluded combination, outside a lifetime, or beside a real row. Every expected combination has its real rows or else one filler, and `unexpected` has just the rows that weren't expected. That your `filler` made a row with the right key is checked on every call.
-- The entries are in the grid's order, and the output is within the limit.
+- The entries are in the grid's order, and rows that share a combination are in the order that they came in.
+- The output is within the limit.
 
 It refuses for the limit only if the output really would be over it, and then it has made no filler.
 
@@ -71,6 +72,5 @@ The proofs are checked for the types and functions in proved.stet, the demo and 
 
 ## What's only tested
 - Other types and shapes of grid. tests/model.tests compares the whole package with a slow model, on generated sales.
-- That rows which share a combination stay in the order that they came in.
 - That `filler` is called once for each gap, in order, and that its failure reaches you.
 - That it doesn't panic, and its speed: a vast grid is refused at once, and test/large.stet completes a year of sales.

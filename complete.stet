@@ -94,6 +94,18 @@ pub fn fill_gaps<Row: Copy + Owned, G: Grid, E>(
     }
   }
 
+  // Rows that share a combination are in the order that they came in.
+  claim if succeeds {
+    every combination: G.Key {
+      if is_expected(grid, combination, exclude) {
+        identical(
+          real_rows(result.entries, combination, key),
+          rows.filter(row => key(row) == combination),
+        )
+      }
+    }
+  }
+
   claim if succeeds { result.entries.size + result.unexpected.size <= limit }
   claim if fails TooManyRows(refusal) { refusal.limit == limit }
   claim if fails TooManyRows(_) { make_filler never called } except [key, filler, exclude]
@@ -186,4 +198,15 @@ spec fn gaps_among<Row, K: Equal + Copy>(combinations: [K], rows: [Row], key: fn
 // How many of the entries are this row, and aren't marked as fillers.
 pub spec fn real_copies<Row>(entries: [Entry<Row>], row: Row) -> Int {
   entries.count(entry => not entry.is_filler and identical(entry.row, row))
+}
+
+// The rows of the entries that have this combination, and aren't marked as fillers.
+pub spec fn real_rows<Row: Copy, K: Equal>(
+  entries: [Entry<Row>],
+  combination: K,
+  key: fn(Row) -> K,
+) -> [Row] {
+  entries
+    .filter(entry => not entry.is_filler and key(entry.row) == combination)
+    .map(entry => entry.row)
 }

@@ -89,6 +89,10 @@ fn fill_groups<Row: Copy + Owned, K: Key + Copy + Owned, E>(
     }
   }
 
+  claim if succeeds and are_keyed {
+    every i, group in lists { identical(real_rows(result, keys[i], key), group) }
+  }
+
   claim if succeeds and are_keyed { are_in_order(result, keys, key) }
   claim if fails WrongFiller(_) {
     any combination: K { filler(combination) returns row and key(row) != combination }
@@ -116,6 +120,10 @@ fn fill_groups<Row: Copy + Owned, K: Key + Copy + Owned, E>(
       }
     }
 
+    invariant if are_keyed {
+      every i in 0..at { identical(real_rows(entries, keys[i], key), lists[i]) }
+    }
+
     invariant if are_keyed { are_in_order(entries, keys, key) }
 
     prove combination == keys[at] and identical(group, lists[at])
@@ -135,6 +143,14 @@ fn fill_groups<Row: Copy + Owned, K: Key + Copy + Owned, E>(
 
     prove if are_keyed {
       every i in before.size..entries.size { key(entries[i].row) == keys[at] }
+    }
+
+    prove if are_keyed {
+      every i in 0..at + 1 { identical(real_rows(entries, keys[i], key), lists[i]) }
+    } by {
+      prove every i in 0..at + 1 { identical(real_rows(entries, keys[i], key), lists[i]) } by {
+        real_rows_after_adding(before, entries, keys[at], lists[at], keys[i], key)
+      }
     }
   }
 
@@ -191,5 +207,36 @@ proof fn empty_groups_are_gaps<Row, K: Equal + Copy>(
 
   if keys.size > 0 {
     empty_groups_are_gaps(keys[..keys.size - 1], lists[..keys.size - 1], rows, key)
+  }
+}
+
+// Adding the entries of a new combination gives it its group, and leaves the others' rows alone.
+proof fn real_rows_after_adding<Row: Copy, K: Equal>(
+  before: [Entry<Row>],
+  entries: [Entry<Row>],
+  combination: K,
+  group: [Row],
+  other: K,
+  key: fn(Row) -> K,
+) {
+  require before.size <= entries.size and identical(entries[..before.size], before)
+  require every entry in before { key(entry.row) != combination }
+  require every entry in entries[before.size..] {
+    key(entry.row) == combination and entry.is_filler == group.is_empty()
+  }
+
+  require group.is_empty() or identical(entries[before.size..].map(entry => entry.row), group)
+  claim identical(
+    real_rows(entries, other, key),
+    if other == combination { group } else { real_rows(before, other, key) },
+  )
+
+  added = entries[before.size..]
+  prove identical(entries, before + added)
+  filter_join(before, added, entry => not entry.is_filler and key(entry.row) == other)
+  if other == combination and not group.is_empty() {
+    filter_all(added, entry => not entry.is_filler and key(entry.row) == other)
+  } else {
+    filter_none(added, entry => not entry.is_filler and key(entry.row) == other)
   }
 }
