@@ -57,7 +57,7 @@ This prints six rows for Bath and two for York, of which six are fillers. York's
 
 It fails with `TooManyRows` if the two together would have more than `limit` rows, and with `WrongFiller` if `filler` makes a row whose key isn't the one that was asked for. A failure of `filler` itself reaches you as it is.
 
-Memory depends on your rows, your lists of values and the limit, and not on the size of the full product. Completing 730,000 sales to 3.6 million rows took under 2 seconds and 1 GB. The limit doesn't bound the time that's spent on combinations that turn out not to be expected: `exclude` is asked about each active one, and values whose lifetimes don't meet cost a step each. So if only a few pairs of a huge product can exist, list those pairs as one nested key.
+Memory depends on your rows, your lists of values and the limit, and not on the size of the full product. Completing 730,000 sales to 3.6 million rows took under 2 seconds and 1 GB. The limit doesn't bound the time that's spent on combinations that turn out not to be expected: `exclude` is asked about each active one, and a value costs a step for each combination of the earlier keys whose lifetime it doesn't meet, though the keys after it are then skipped. So if only a few pairs of a huge product can exist, list those pairs as one nested key.
 
 ## What's proved
 When `fill_gaps` returns:

@@ -26,9 +26,11 @@ trait Grid {
     claim if result { a != b }
 
   // Lists the combinations that aren't excluded, and whose times are at the positions `during`. It
-  // may stop early, once it has found more than `room`.
+  // may stop early, once it has found more than `room`. It's never asked to search at none of its
+  // times, since it could walk a vast product to find nothing.
   combinations(self, during: Runs, room: Int, exclude: fn(Self.Key) -> Bool) -> List<Self.Key>
     proved require room >= 0,
+      not during.is_empty() or @times().is_empty(),
       every position: Int {
         if during.has(position) { position < @times().size }
       }

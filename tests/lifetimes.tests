@@ -96,6 +96,15 @@ test "times outside a lifetime cost nothing, and take none of the limit" {
   }
 }
 
+// A walk of the later keys would take 10^15 steps, and the test would run out of time.
+test "values whose lifetimes don't meet cost nothing in the keys after them" {
+  numbers = List.filled_by(100_000, n => n)
+  later_keys = cross(numbers, cross(numbers, cross(numbers, timeline([1, 2]))))
+  products = cross([0], later_keys, active: _ => Lifetime.since(2))
+  grid = cross([0], products, active: _ => Lifetime.until(1))
+  expect fill_gaps([], grid, limit: 0, key: row => row, filler: key => key).entries.is_empty()
+}
+
 // This only compiles if the package's failures are the same for every type of key and time.
 fn count_entries_of_two_grids() -> Int {
   by_number = cross([0], timeline([1, 2]), active: _ => Lifetime.between(2, 2))
