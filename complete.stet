@@ -75,6 +75,15 @@ pub fn fill_gaps<Row: Copy + Owned, G: Grid, E>(
     }
   }
 
+  // A filler is just what the caller's function made for its combination.
+  claim if succeeds {
+    every entry in result.entries {
+      if entry.is_filler {
+        filler(key(entry.row)) returns made and identical(entry.row, made)
+      }
+    }
+  }
+
   // No gap is left.
   claim if succeeds {
     every combination: G.Key {
@@ -109,6 +118,15 @@ pub fn fill_gaps<Row: Copy + Owned, G: Grid, E>(
   claim if succeeds { result.entries.size + result.unexpected.size <= limit }
   claim if fails TooManyRows(refusal) { refusal.limit == limit }
   claim if fails TooManyRows(_) { make_filler never called } except [key, filler, exclude]
+
+  // A filler is only ever asked for a gap, even by a call that goes on to fail.
+  claim before make_filler<Row, G.Key>(wanted) {
+    is_expected(grid, wanted, exclude) and not has_row(rows, wanted, key)
+  } except [key, filler, exclude]
+
+  claim if succeeds {
+    make_filler.calls.size == result.entries.count(entry => entry.is_filler)
+  } except [key, filler, exclude]
 
   // A refusal is never a false alarm: there really are too many gaps.
   claim if fails TooManyRows(_) {

@@ -77,6 +77,14 @@ fn fill_groups<Row: Copy + Owned, K: Key + Copy + Owned, E>(
     }
   }
 
+  claim if succeeds {
+    every entry in result {
+      if entry.is_filler {
+        filler(key(entry.row)) returns made and identical(entry.row, made)
+      }
+    }
+  }
+
   claim if succeeds and are_keyed {
     every entry in result {
       (old groups).get(key(entry.row)) is some(group) and entry.is_filler == group.is_empty()

@@ -36,6 +36,23 @@ pub fn complete_sales(
     }
   }
 
+  // The caller's own function isn't even asked for such a sale, and none that it makes is dropped.
+  claim before no_sale(shop, product, day) {
+    days.has(day)
+      and shops.get(shop) is some(open)
+      and open.covers(day)
+      and products.get(product) is some(stocked)
+      and stocked.covers(day)
+      and not impossible.has((shop, (product, day)))
+      and not any sale in sales {
+        sale.shop == shop and sale.product == product and sale.day == day
+      }
+  }
+
+  claim if succeeds {
+    no_sale.calls.size == result.entries.count(entry => entry.is_filler)
+  }
+
   // Only the limit can refuse it, and then no sale has been made up.
   claim succeeds or fails TooManyRows(_)
   claim if fails TooManyRows(_) { no_sale never called }
