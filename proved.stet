@@ -2,7 +2,10 @@
 // it with some whose answers can be anything. It has no "pub module" line, so the package's users
 // can't import it.
 
-import ./complete { Completed, Lifetime, TooManyRows, cross, fill_gaps, listed, observed, timeline }
+import ./complete {
+  Completed, Lifetime, TooManyRows, cross, fill_gaps, is_expected, is_listed_before, listed,
+  observed, timeline,
+}
 
 pub data Sale { shop: Text, product: Int, day: Int, units: Int }
 
@@ -200,12 +203,12 @@ pub fn complete_takings(takings: [Takings], calendar: Calendar, limit: Int) -> C
     active: pairing => both_open.get(pairing) else Lifetime.always(),
   )
   prove every wanted: ShopDay {
-    complete.is_expected(grid, wanted, _ => false) == could_trade(wanted, takings, calendar)
+    is_expected(grid, wanted, _ => false) == could_trade(wanted, takings, calendar)
   }
 
   prove every a: (Text, Int) {
     every b: (Text, Int) {
-      if complete.is_listed_before(pairings, a, b) { a < b }
+      if is_listed_before(pairings, a, b) { a < b }
     }
   }
 
@@ -226,6 +229,38 @@ pub fn complete_pairs(
   fillers: Map<(Int, Int), (Int, Int, Text)>,
   limit: Int,
 ) -> Completed<(Int, Int, Text)> {
+  // Keys that cross freely give every pair, and nothing else.
+  claim if succeeds {
+    every pair: (Int, Int) {
+      (firsts.has(pair.0) and seconds.has(pair.1))
+        == any entry in result.entries { (entry.row.0, entry.row.1) == pair }
+    }
+  }
+
+  // The order is that of the caller's lists, in which a repeated value keeps its first place.
+  claim if succeeds {
+    every i, later in result.entries {
+      every earlier in result.entries[..i] {
+        if earlier.row.0 != later.row.0 {
+          is_listed_before(firsts, earlier.row.0, later.row.0)
+        } else {
+          earlier.row.1 == later.row.1 or is_listed_before(seconds, earlier.row.1, later.row.1)
+        }
+      }
+    }
+  }
+
+  // A filler that fails, or has the wrong key, is never passed over.
+  claim if succeeds {
+    every pair: (Int, Int) {
+      if firsts.has(pair.0)
+          and seconds.has(pair.1)
+          and not any row in rows { (row.0, row.1) == pair } {
+        fillers.get(pair) is some(made) and (made.0, made.1) == pair
+      }
+    }
+  }
+
   fill_gaps(
     rows,
     cross(firsts, listed(seconds)),
