@@ -76,12 +76,7 @@ pub Timeline<T> is Grid {
 
   fn combinations(self, during: Runs, _room: Int, exclude: fn(T) -> Bool) -> List<T> {
     var found = List<T>()
-    for at, run in during.list {
-      invariant every time in found { not exclude(time) }
-      invariant every time in found {
-        every later in during.list[at..] { @position(time) < later.from }
-      }
-
+    for run in during.list {
       // So the `min` never cuts a run short. It's there to remove the guard on the index, which a
       // `proved require` can't do in a user's build.
       prove during.has(run.to - 1) and run.to <= @ascending.size

@@ -241,10 +241,4 @@ proof fn real_rows_after_adding<Row: Copy, K: Equal>(
 
   added = entries[before.size..]
   prove identical(entries, before + added)
-  filter_join(before, added, entry => not entry.is_filler and key(entry.row) == other)
-  if other == combination and not group.is_empty() {
-    filter_all(added, entry => not entry.is_filler and key(entry.row) == other)
-  } else {
-    filter_none(added, entry => not entry.is_filler and key(entry.row) == other)
-  }
 }
