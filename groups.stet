@@ -153,12 +153,13 @@ fn fill_groups<Row: Copy + Owned, K: Key + Copy + Owned, E>(
       every i in before.size..entries.size { key(entries[i].row) == keys[at] }
     }
 
+    // This group's rows are in their order, and the earlier groups' still are.
     prove if are_keyed {
       every i in 0..at + 1 { identical(real_rows(entries, keys[i], key), lists[i]) }
     } by {
-      prove every i in 0..at + 1 { identical(real_rows(entries, keys[i], key), lists[i]) } by {
-        real_rows_after_adding(before, entries, keys[at], lists[at], keys[i], key)
-      }
+      prove every i in 0..at { keys[i] != keys[at] }
+      prove every entry in before { key(entry.row) != keys[at] }
+      real_rows_after_adding(before, entries, keys[at], lists[at], key)
     }
   }
 
@@ -224,7 +225,6 @@ proof fn real_rows_after_adding<Row: Copy, K: Equal>(
   entries: [Entry<Row>],
   combination: K,
   group: [Row],
-  other: K,
   key: fn(Row) -> K,
 ) {
   require before.size <= entries.size and identical(entries[..before.size], before)
@@ -234,11 +234,10 @@ proof fn real_rows_after_adding<Row: Copy, K: Equal>(
   }
 
   require group.is_empty() or identical(entries[before.size..].map(entry => entry.row), group)
-  claim identical(
-    real_rows(entries, other, key),
-    if other == combination { group } else { real_rows(before, other, key) },
-  )
+  claim identical(real_rows(entries, combination, key), group)
+  claim every other: K {
+    other == combination or identical(real_rows(entries, other, key), real_rows(before, other, key))
+  }
 
-  added = entries[before.size..]
-  prove identical(entries, before + added)
+  prove identical(entries, before + entries[before.size..])
 }
