@@ -11,7 +11,8 @@
 3. No filler is made for a combination that I excluded, or outside the lifetime of any of its keys.
 4. Every expected combination has its real rows, or else exactly one filler. No other combination is expected, so keys that occur only in observed pairings are never paired in a new way.
 5. If the output would exceed my limit, the call refuses before it makes any filler. If it would fit, the limit refuses nothing.
-6. The rows come back in the order of their keys.
+6. The rows come back in the order of their keys, and those that share a combination in the order that they came in.
+7. No input makes the package panic.
 
 ## Other rules
 - A value or a time that's listed more than once counts once, and a value keeps its first place.

@@ -61,16 +61,30 @@ Memory depends on your rows, your lists of values and the limit, and not on the 
 
 ## What's proved
 When `fill_gaps` returns:
-- Every original row comes back unchanged and unmarked, exactly as often as it went in, and every other row is marked as a filler.
-- No filler is for an excluded combination, outside a lifetime, or beside a real row. Every expected combination has its real rows or else one filler, and `unexpected` has just the rows that weren't expected. That your `filler` made a row with the right key is checked on every call.
-- The entries are in the grid's order, and rows that share a combination are in the order that they came in.
-- The output is within the limit.
+- Every original row comes back unchanged and unmarked, exactly as often as it went in. Every other row is marked as a filler, and is just what your `filler` made.
+- No filler is for an excluded combination, outside a lifetime, or beside a real row. Every expected combination has its real rows or else one filler, and `unexpected` has just the rows that weren't expected.
+- Nested keys that you take from `observed` are never paired in a new way. If their lifetimes are joined by `overlap`, each pairing has just the times when both are active.
+- The entries are in the order of your keys, and rows that share a combination are in the order that they came in.
+- The output is within the limit, and `filler` was called once for each filler in it.
 
-It refuses for the limit only if the output really would be over it, and then it has made no filler.
+Whether or not it returns:
+- It refuses for the limit only if the output really would be over it, and then it hasn't called `filler`.
+- `filler` is never asked for anything but a gap.
+- Nothing in the package can panic, unless memory runs out or one of your functions panics. `stet add` still counts "1 call of `panic`". The source has none, and Stet counts one for a trait whose member takes a function, as the grids' does. To have this proved for your own types, put `must not panic` in your program.
 
-The proofs are checked for the types and functions in proved.stet, the demo and test/large.stet, which have grids of two and three keys. They suppose that your functions give the same answer each time that they're asked.
+A lifetime covers just the times that you gave it. `between` and `during` fail exactly when a span is backward, and `during` names the first such span.
+
+### Where the proofs stop
+- They're checked for the types and functions in proved.stet, the demo and test/large.stet, which have grids of two and three keys. proved.stet states the rules from a caller's own lists to the result, for three grids: shops by products by days, shops nested in regions by days, and pairs with no timeline.
+- The proof about nested keys works out its overlaps first, and has `active` look them up. Calling `overlap` inside `active` is only tested.
+- They suppose that your functions give the same answer each time that they're asked, and that `filler` doesn't itself fail with `TooManyRows` or `WrongFiller`.
+
+## What's checked as it runs
+That your `filler` made a row with the right key is checked on every call.
 
 ## What's only tested
 - Other types and shapes of grid. tests/model.tests compares the whole package with a slow model, on generated sales.
-- That `filler` is called once for each gap, in order, and that its failure reaches you.
-- That it doesn't panic, and its speed: a vast grid is refused at once, and test/large.stet completes a year of sales.
+- That `filler` is called in order, and that its failure, or that of `active`, reaches you as it is.
+- That `active` is asked once for each value, and `exclude` once for each active combination.
+- Its speed, and how much it lists: a vast grid is refused soon after the limit, an empty key or lifetimes that don't meet spare it the later keys, and test/large.stet completes a year of sales. Memory was only measured by hand.
+- The example above, which test/as_a_user.sh runs from a program that adds the package.
