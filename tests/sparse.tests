@@ -1,0 +1,13 @@
+// Vast grids in which few lifetimes meet. Trying the combinations that aren't active would make
+// each of these tests run out of time. Here a row is just its combination.
+
+import complete { Lifetime, cross, fill_gaps, timeline }
+
+fn numbers(count: Int) -> List<Int> { List.filled_by(count, n => n) }
+
+test "shops that closed before any product was launched cost nothing for each customer" {
+  products = cross(numbers(100), timeline([1, 2]), active: _ => Lifetime.since(2))
+  customers = cross(numbers(100_000), products)
+  grid = cross(numbers(100_000), customers, active: _ => Lifetime.until(1))
+  expect fill_gaps([], grid, limit: 0, key: row => row, filler: key => key).entries.is_empty()
+}
