@@ -17,22 +17,26 @@ trait Grid {
   // time.
   spec has(self, key: Self.Key) -> Bool
 
+  // Whether every key has a value that's active at the time in this position.
+  spec is_active_at(self, position: Int) -> Bool
+    claim if result { 0 <= position < @times().size }
+
   // Where the combination's time is in `times`.
   spec position(self, key: Self.Key) -> Int
-    claim if @has(key) { 0 <= result < @times().size }
+    claim if @has(key) { 0 <= result < @times().size and @is_active_at(result) }
 
   // The grid's order.
   spec precedes(self, a: Self.Key, b: Self.Key) -> Bool
     claim if result { a != b }
 
   // Lists the combinations that aren't excluded, and whose times are at the positions `during`. It
-  // may stop early, once it has found more than `room`. It's never asked to search at none of its
-  // times, since it could walk a vast product to find nothing.
+  // may stop early, once it has found more than `room`. It's only asked to search where there's
+  // something to find, since it could walk a vast product in vain.
   combinations(self, during: Runs, room: Int, exclude: fn(Self.Key) -> Bool) -> List<Self.Key>
     proved require room >= 0,
       not during.is_empty() or @times().is_empty(),
       every position: Int {
-        if during.has(position) { position < @times().size }
+        if during.has(position) { @is_active_at(position) }
       }
     claim every key in result {
       @has(key) and during.has(@position(key)) and not exclude(key)
@@ -71,6 +75,7 @@ pub Timeline<T> is Grid {
   fn times(self) -> [T] { @ascending }
 
   spec fn has(self, key: T) -> Bool { @ascending.has(key) }
+  spec fn is_active_at(self, position: Int) -> Bool { 0 <= position < @ascending.size }
   spec fn position(self, key: T) -> Int { @ascending.find(key) else -1 }
   spec fn precedes(self, a: T, b: T) -> Bool { a < b }
 
@@ -130,6 +135,7 @@ pub Listed<V> is Grid {
   fn times(self) -> [()] { only_time }
 
   spec fn has(self, key: V) -> Bool { @values.has(key) }
+  spec fn is_active_at(self, position: Int) -> Bool { position == 0 and @values.size > 0 }
   spec fn position(self, _key: V) -> Int { 0 }
   spec fn precedes(self, a: V, b: V) -> Bool { is_listed_before(@values, a, b) }
 
@@ -222,6 +228,10 @@ pub Cross<V, Rest> is Grid {
     @rest.has(key.1) and any member in @members {
       member.value == key.0 and member.active.has(@rest.position(key.1))
     }
+  }
+
+  spec fn is_active_at(self, position: Int) -> Bool {
+    @rest.is_active_at(position) and any member in @members { member.active.has(position) }
   }
 
   spec fn position(self, key: (V, Rest.Key)) -> Int { @rest.position(key.1) }
