@@ -143,7 +143,8 @@ pub fn fill_gaps<Row: Copy + Owned, G: Grid, E>(
   if rows.size > limit { fail TooManyRows { limit } }
 
   // Each combination gets at least one row, so a vast grid is refused without being listed.
-  expected = grid.combinations(Runs.below(grid.times().size), limit, exclude)
+  active = grid.active_positions()
+  expected = if active.is_empty() { [] } else { grid.combinations(active, limit, exclude) }
   prove are_gaps(gaps_among(expected, rows, key), rows, grid, key, exclude)
   prove expected.size <= rows.size + gaps_among(expected, rows, key).size by {
     pigeonhole(

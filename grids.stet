@@ -21,6 +21,9 @@ trait Grid {
   spec is_active_at(self, position: Int) -> Bool
     claim if result { 0 <= position < @times().size }
 
+  active_positions(self) -> Runs
+    claim every position: Int { result.has(position) == @is_active_at(position) }
+
   // Where the combination's time is in `times`.
   spec position(self, key: Self.Key) -> Int
     claim if @has(key) { 0 <= result < @times().size and @is_active_at(result) }
@@ -34,7 +37,7 @@ trait Grid {
   // something to find, since it could walk a vast product in vain.
   combinations(self, during: Runs, room: Int, exclude: fn(Self.Key) -> Bool) -> List<Self.Key>
     proved require room >= 0,
-      not during.is_empty() or @times().is_empty(),
+      not during.is_empty(),
       every position: Int {
         if during.has(position) { @is_active_at(position) }
       }
@@ -46,11 +49,6 @@ trait Grid {
     }
     claim every i in 0..result.size {
       every j in 0..i { @precedes(result[j], result[i]) }
-    }
-
-  is_empty(self) -> Bool
-    claim if result {
-      every key: Self.Key { not @has(key) }
     }
 }
 
@@ -73,6 +71,7 @@ pub Timeline<T> is Grid {
   Time = T
 
   fn times(self) -> [T] { @ascending }
+  fn active_positions(self) -> Runs { Runs.below(@ascending.size) }
 
   spec fn has(self, key: T) -> Bool { @ascending.has(key) }
   spec fn is_active_at(self, position: Int) -> Bool { 0 <= position < @ascending.size }
@@ -107,8 +106,6 @@ pub Timeline<T> is Grid {
 
     found
   }
-
-  fn is_empty(self) -> Bool { @ascending.is_empty() }
 }
 
 // A grid of one key, whose values aren't times.
@@ -134,16 +131,18 @@ pub Listed<V> is Grid {
 
   fn times(self) -> [()] { only_time }
 
+  fn active_positions(self) -> Runs {
+    Runs.below(if @values.is_empty() { 0 } else { 1 })
+  }
+
   spec fn has(self, key: V) -> Bool { @values.has(key) }
   spec fn is_active_at(self, position: Int) -> Bool { position == 0 and @values.size > 0 }
   spec fn position(self, _key: V) -> Int { 0 }
   spec fn precedes(self, a: V, b: V) -> Bool { is_listed_before(@values, a, b) }
 
-  fn combinations(self, during: Runs, _room: Int, exclude: fn(V) -> Bool) -> List<V> {
-    if during.is_empty() { [] } else { @values.filter(value => not exclude(value)) }
+  fn combinations(self, _during: Runs, _room: Int, exclude: fn(V) -> Bool) -> List<V> {
+    @values.filter(value => not exclude(value))
   }
-
-  fn is_empty(self) -> Bool { @values.is_empty() }
 }
 
 // A grid of one more key than the grid `Rest`. It holds only the values, and not their product.
@@ -224,6 +223,10 @@ pub Cross<V, Rest> is Grid {
 
   fn times(self) -> [Rest.Time] { @rest.times() }
 
+  fn active_positions(self) -> Runs {
+    Runs.in_any(@members.map(member => member.active)).intersection(@rest.active_positions())
+  }
+
   spec fn has(self, key: (V, Rest.Key)) -> Bool {
     @rest.has(key.1) and any member in @members {
       member.value == key.0 and member.active.has(@rest.position(key.1))
@@ -253,11 +256,6 @@ pub Cross<V, Rest> is Grid {
     exclude: fn((V, Rest.Key)) -> Bool,
   ) -> List<(V, Rest.Key)> {
     var found = List<(V, Rest.Key)>()
-
-    // Otherwise it could walk a vast product of the first keys, to find that a later one has no
-    // values.
-    if @is_empty() { return found }
-
     for at, member in @members {
       // What has been found is just the expected combinations of the members so far.
       invariant every key in found {
@@ -296,8 +294,6 @@ pub Cross<V, Rest> is Grid {
 
     found
   }
-
-  fn is_empty(self) -> Bool { @members.is_empty() or @rest.is_empty() }
 }
 
 // Returns the values that a key has in the rows, each once and in ascending order. For keys that

@@ -53,6 +53,15 @@ internal fn Runs.union(runs: [Run]) -> Runs {
   Runs { list }
 }
 
+// The positions that are in any of the sets.
+internal fn Runs.in_any(sets: [Runs]) -> Runs {
+  claim every position: Int {
+    result.has(position) == any set in sets { set.has(position) }
+  }
+
+  Runs.union(sets.flat_map(set => set.list))
+}
+
 // The positions that are in both.
 internal fn Runs.intersection(self, other: Runs) -> Runs {
   claim every position: Int {

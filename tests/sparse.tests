@@ -11,3 +11,10 @@ test "shops that closed before any product was launched cost nothing for each cu
   grid = cross(numbers(100_000), customers, active: _ => Lifetime.until(1))
   expect fill_gaps([], grid, limit: 0, key: row => row, filler: key => key).entries.is_empty()
 }
+
+test "later keys whose lifetimes don't meet cost nothing in the keys before them" {
+  products = cross([0], timeline([1, 2]), active: _ => Lifetime.since(2))
+  shops = cross([0], products, active: _ => Lifetime.until(1))
+  grid = cross(numbers(100_000), cross(numbers(100_000), cross(numbers(100_000), shops)))
+  expect fill_gaps([], grid, limit: 0, key: row => row, filler: key => key).entries.is_empty()
+}
