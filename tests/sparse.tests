@@ -18,3 +18,11 @@ test "later keys whose lifetimes don't meet cost nothing in the keys before them
   grid = cross(numbers(100_000), cross(numbers(100_000), cross(numbers(100_000), shops)))
   expect fill_gaps([], grid, limit: 0, key: row => row, filler: key => key).entries.is_empty()
 }
+
+test "a stay isn't compared with the shifts that were worked at other times" {
+  hours = numbers(100_000)
+  shifts = cross(hours, timeline(hours), active: hour => Lifetime.between(hour, hour))
+  grid = cross(hours, shifts, active: hour => Lifetime.between(hour, hour))
+  completed = fill_gaps([], grid, limit: hours.size, key: row => row, filler: key => key)
+  expect completed.entries.map(entry => entry.row) == hours.map(hour => (hour, (hour, hour)))
+}
