@@ -1,7 +1,7 @@
 // Vast grids in which few lifetimes meet. Trying the combinations that aren't active would make
 // each of these tests run out of time. Here a row is just its combination.
 
-import complete { Lifetime, cross, fill_gaps, timeline }
+import complete { Lifetime, Span, cross, fill_gaps, timeline }
 
 fn numbers(count: Int) -> List<Int> { List.filled_by(count, n => n) }
 
@@ -25,4 +25,30 @@ test "a stay isn't compared with the shifts that were worked at other times" {
   grid = cross(hours, shifts, active: hour => Lifetime.between(hour, hour))
   completed = fill_gaps([], grid, limit: hours.size, key: row => row, filler: key => key)
   expect completed.entries.map(entry => entry.row) == hours.map(hour => (hour, (hour, hour)))
+}
+
+const prime = 30_011
+
+// Each value is active at two times that are its own, one in each half of the timeline. So nothing
+// is saved by knowing only when a value starts and ends.
+fn twice(value: Int, stride: Int) -> Lifetime<Int> {
+  early = value * stride % prime
+  Lifetime.during([early, early + prime].map(time => Span<Int> { first: time, last: time }))
+}
+
+// Values may be listed from the earliest, from the latest, or in no order.
+test "the time follows the output, however a key's short lifetimes are arranged" {
+  (outer, middle, inner) = each((1, prime - 1, 7919), (7919, 1, prime - 1), (prime - 1, 7919, 1))
+  values = numbers(prime)
+  last_keys = cross(values, timeline(numbers(2 * prime)), active: value => twice(value, inner))
+  later_keys = cross(values, last_keys, active: value => twice(value, middle))
+  grid = cross(values, later_keys, active: value => twice(value, outer))
+
+  completed = fill_gaps([], grid, limit: 2 * prime, key: row => row, filler: key => key)
+  expect completed.entries.size == 2 * prime
+  for at, entry in completed.entries {
+    (a, (b, (c, time))) = entry.row
+    expect a == at / 2 and time == a * outer % prime + at % 2 * prime
+    expect b * middle % prime == time % prime and c * inner % prime == time % prime
+  }
 }
