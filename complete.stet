@@ -6,6 +6,7 @@ pub module
 
 must not panic
 
+import ./roster { Member, Roster }
 import ./runs { Run, Runs }
 
 part grids, groups, lifetimes

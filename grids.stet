@@ -146,11 +146,8 @@ pub Listed<V> is Grid {
 }
 
 // A grid of one more key than the grid `Rest`. It holds only the values, and not their product.
-pub type Cross<V: Key + Copy + Owned, Rest: Grid> { members: List<Member<V>>, rest: Rest }
-  claim @members.all_distinct(member => member.value)
-
-// A value of a crossed key, and the positions of the times at which it's active.
-type Member<V> { value: V, active: Runs }
+pub type Cross<V: Key + Copy + Owned, Rest: Grid> { roster: Roster<V>, rest: Rest }
+  claim @roster.members.all_distinct(member => member.value)
 
 // Expects each of the values with each combination of `rest`, in the order that they're listed. A
 // repeat adds nothing. A combination has the shape of the calls that made its grid, so one of
@@ -214,7 +211,7 @@ pub fn cross<V: Key + Copy + Owned, Rest: Grid, E>(
     if not positions.is_empty() { members.push(Member { value, active: positions }) }
   }
 
-  Cross { members, rest }
+  Cross { roster: Roster.new(members), rest }
 }
 
 pub Cross<V, Rest> is Grid {
@@ -224,17 +221,17 @@ pub Cross<V, Rest> is Grid {
   fn times(self) -> [Rest.Time] { @rest.times() }
 
   fn active_positions(self) -> Runs {
-    Runs.in_any(@members.map(member => member.active)).intersection(@rest.active_positions())
+    @roster.active_positions().intersection(@rest.active_positions())
   }
 
   spec fn has(self, key: (V, Rest.Key)) -> Bool {
-    @rest.has(key.1) and any member in @members {
+    @rest.has(key.1) and any member in @roster.members {
       member.value == key.0 and member.active.has(@rest.position(key.1))
     }
   }
 
   spec fn is_active_at(self, position: Int) -> Bool {
-    @rest.is_active_at(position) and any member in @members { member.active.has(position) }
+    @rest.is_active_at(position) and any member in @roster.members { member.active.has(position) }
   }
 
   spec fn position(self, key: (V, Rest.Key)) -> Int { @rest.position(key.1) }
@@ -243,8 +240,10 @@ pub Cross<V, Rest> is Grid {
     if a.0 == b.0 {
       @rest.precedes(a.1, b.1)
     } else {
-      any i in 0..@members.size {
-        any j in 0..i { @members[j].value == a.0 and @members[i].value == b.0 }
+      any i in 0..@roster.members.size {
+        any j in 0..i {
+          @roster.members[j].value == a.0 and @roster.members[i].value == b.0
+        }
       }
     }
   }
@@ -256,23 +255,24 @@ pub Cross<V, Rest> is Grid {
     exclude: fn((V, Rest.Key)) -> Bool,
   ) -> List<(V, Rest.Key)> {
     var found = List<(V, Rest.Key)>()
-    for at, member in @members {
+    active = @roster.active_during(during)
+    for count, at in active {
       // What has been found is just the expected combinations of the members so far.
       invariant every key in found {
         @has(key) and during.has(@position(key)) and not exclude(key)
       }
 
       invariant every key in found {
-        any done in @members[..at] { done.value == key.0 }
+        any done in active[..count] { @roster.members[done].value == key.0 }
       }
 
-      invariant every done in @members[..at] {
+      invariant every done in active[..count] {
         every tail: Rest.Key {
           if @rest.has(tail)
-              and done.active.has(@rest.position(tail))
+              and @roster.members[done].active.has(@rest.position(tail))
               and during.has(@rest.position(tail))
-              and not exclude((done.value, tail)) {
-            found.has((done.value, tail))
+              and not exclude((@roster.members[done].value, tail)) {
+            found.has((@roster.members[done].value, tail))
           }
         }
       }
@@ -282,8 +282,8 @@ pub Cross<V, Rest> is Grid {
         every j in 0..i { @precedes(found[j], found[i]) }
       }
 
+      member = @roster.members[at]
       shared = during.intersection(member.active)
-      if shared.is_empty() { continue }
       tails = @rest.combinations(shared, room - found.size, tail => exclude((member.value, tail)))
       spec before = found
       spec added = tails.map(tail => (member.value, tail))

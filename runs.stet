@@ -92,6 +92,44 @@ internal fn Runs.intersection(self, other: Runs) -> Runs {
   Runs { list }
 }
 
+internal spec fn Runs.shares_a_position(self, other: Runs) -> Bool {
+  any position: Int { @has(position) and other.has(position) }
+}
+
+// Whether any position is in both. It's quick if either has few runs.
+internal fn Runs.meets(self, other: Runs) -> Bool {
+  claim result == @shares_a_position(other)
+
+  few = if @list.size <= other.list.size { self } else { other }
+  many = if @list.size <= other.list.size { other } else { self }
+  for at, run in few.list {
+    invariant every position: Int {
+      not (covers(few.list[..at], position) and many.has(position))
+    }
+
+    if many.overlapping(run).first() is some(found) {
+      spec shared = max(run.from, found.from)
+      prove few.has(shared) and many.has(shared)
+      return true
+    }
+  }
+
+  false
+}
+
+// The runs that have any of this one's positions.
+fn Runs.overlapping(self, run: Run) -> [Run] {
+  claim are_tidy(result)
+  claim every found in result {
+    @list.has(found) and run.from < found.to and found.from < run.to
+  }
+
+  claim every position in run.from..run.to { covers(result, position) == @has(position) }
+
+  later = @list[@list.partition_point(each => each.to <= run.from)..]
+  later[..later.partition_point(each => each.from < run.to)]
+}
+
 internal fn Runs.is_empty(self) -> Bool {
   claim if result {
     every position: Int { not @has(position) }
