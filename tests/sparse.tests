@@ -52,3 +52,13 @@ test "the time follows the output, however a key's short lifetimes are arranged"
     expect b * middle % prime == time % prime and c * inner % prime == time % prime
   }
 }
+
+test "a short visit isn't compared with every one of a shop's opening times" {
+  count = 100_000
+  opening_times =
+    Lifetime.during(numbers(count).map(day => Span<Int> { first: 2 * day, last: 2 * day }))
+  shops = cross([0], timeline(numbers(2 * count)), active: _ => opening_times)
+  grid = cross(numbers(count), shops, active: day => Lifetime.between(2 * day, 2 * day + 1))
+  completed = fill_gaps([], grid, limit: count, key: row => row, filler: key => key)
+  expect completed.entries.map(entry => entry.row) == numbers(count).map(day => (day, (0, 2 * day)))
+}
