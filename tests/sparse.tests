@@ -62,3 +62,37 @@ test "a short visit isn't compared with every one of a shop's opening times" {
   completed = fill_gaps([], grid, limit: count, key: row => row, filler: key => key)
   expect completed.entries.map(entry => entry.row) == numbers(count).map(day => (day, (0, 2 * day)))
 }
+
+type Kind = many_spans | short_lived | always_active
+
+fn Kind.values(self, days: Int) -> List<Int> {
+  if self is :short_lived { numbers(days) } else { [0] }
+}
+
+// A day is two times, and the many spans cover the first of each.
+fn Kind.lifetime(self, value: Int, days: Int) -> Lifetime<Int> {
+  match self {
+    :many_spans =>
+      Lifetime.during(numbers(days).map(day => Span<Int> { first: 2 * day, last: 2 * day }))
+    :short_lived => Lifetime.between(2 * value, 2 * value + 1)
+    :always_active => Lifetime.always()
+  }
+}
+
+test "the time follows the output, whichever key has a lifetime of many spans" {
+  days = 120_000
+  outer = each(Kind.all)
+  middle = each(Kind.all.filter(kind => kind != outer))
+  inner = each(Kind.all.filter(kind => kind != outer and kind != middle))
+  last_keys =
+    cross(inner.values(days), timeline(numbers(2 * days)), active: n => inner.lifetime(n, days))
+  later_keys = cross(middle.values(days), last_keys, active: n => middle.lifetime(n, days))
+  grid = cross(outer.values(days), later_keys, active: n => outer.lifetime(n, days))
+
+  completed = fill_gaps([], grid, limit: days, key: row => row, filler: key => key)
+  expect completed.entries.size == days
+  for day, entry in completed.entries {
+    (a, (b, (c, time))) = entry.row
+    expect a + b + c == day and time == 2 * day
+  }
+}
