@@ -62,31 +62,41 @@ internal fn Runs.in_any(sets: [Runs]) -> Runs {
   Runs.union(sets.flat_map(set => set.list))
 }
 
-// The positions that are in both.
+// The positions that are in both. If one has many runs, those that the other misses are skipped.
 internal fn Runs.intersection(self, other: Runs) -> Runs {
   claim every position: Int {
     result.has(position) == (@has(position) and other.has(position))
   }
 
-  var list = List<Run>(), i = 0, j = 0
-  while i < @list.size and j < other.list.size {
-    decreases @list.size - i + other.list.size - j
-    invariant if i < @list.size and j < other.list.size {
-      every done in list { done.to <= max(@list[i].from, other.list[j].from) }
+  few = if @list.size <= other.list.size { self } else { other }
+  many = if @list.size <= other.list.size { other } else { self }
+  var list = List<Run>()
+  for at, run in few.list {
+    invariant are_tidy(list)
+    invariant every done in list {
+      every later in few.list[at..] { done.to <= later.from }
     }
 
-    // What both have is either in the list or still to come.
     invariant every position: Int {
-      (@has(position) and other.has(position))
-        == (covers(list, position)
-          or (covers(@list[i..], position) and covers(other.list[j..], position)))
+      covers(list, position) == (covers(few.list[..at], position) and many.has(position))
     }
 
-    ours = @list[i]
-    theirs = other.list[j]
-    shared = Run { from: max(ours.from, theirs.from), to: min(ours.to, theirs.to) }
-    if shared.from < shared.to { list.push(shared) }
-    if ours.to <= theirs.to { i += 1 } else { j += 1 }
+    overlapping = many.overlapping(run)
+    for count, found in overlapping {
+      invariant are_tidy(list)
+      invariant every done in list {
+        done.to <= run.to
+          and every later in overlapping[count..] { done.to <= max(run.from, later.from) }
+      }
+
+      invariant every position: Int {
+        covers(list, position)
+          == ((covers(few.list[..at], position) and many.has(position))
+            or (run.from <= position < run.to and covers(overlapping[..count], position)))
+      }
+
+      list.push(Run { from: max(run.from, found.from), to: min(run.to, found.to) })
+    }
   }
 
   Runs { list }
