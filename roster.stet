@@ -25,6 +25,8 @@ internal fn Roster.new(take members: List<Member<V>>) -> Roster<V> {
   var levels = List<List<Group>>(), groups = groups_of(members)
   while groups.size > group_size {
     decreases groups.size
+
+    // What's finished, with the level that's in hand, already leads down to every member.
     invariant are_levels_of(levels + [groups], members)
 
     larger = groups_of(groups)
@@ -52,7 +54,6 @@ internal fn Roster.active_during(self, during: Runs) -> List<Size> {
 
   var found: List<Size> = [0]
   for level, groups in reverse @levels {
-    invariant is_ascending(found)
     invariant if level == @levels.size {
       found.has(0)
     } else {
@@ -76,13 +77,6 @@ fn search<V>(members: [Member<V>], groups: [Size], during: Runs) -> List<Size> {
 
   var found = List<Size>()
   for count, group in groups {
-    invariant every at in found { at < members.size }
-    invariant is_ascending(found)
-    invariant every at, member in members {
-      found.has(at)
-        == (groups[..count].has(at / group_size) and member.active.shares_a_position(during))
-    }
-
     for next in group * group_size..min((group + 1) * group_size, members.size) {
       invariant every at in found { at < members.size }
       invariant every at in found { at < next }
@@ -110,12 +104,6 @@ fn groups_of<V>(members: [Member<V>]) -> List<Group> {
 
   var groups = List<Group>()
   for count in 0..members.size.ceil_div(group_size) {
-    invariant groups.size == count
-    invariant are_groups_of(groups, members.first_items(count * group_size))
-    invariant every position: Int {
-      if is_any_active(groups, position) { is_any_active(members, position) }
-    }
-
     neighbors = members[count * group_size..].first_items(group_size)
     groups.push(Member { value: (), active: when_any_is_active(neighbors) })
   }

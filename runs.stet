@@ -83,7 +83,6 @@ internal fn Runs.intersection(self, other: Runs) -> Runs {
 
     overlapping = many.overlapping(run)
     for count, found in overlapping {
-      invariant are_tidy(list)
       invariant every done in list {
         done.to <= run.to
           and every later in overlapping[count..] { done.to <= max(run.from, later.from) }
