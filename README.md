@@ -47,7 +47,7 @@ This prints six rows for Bath and two for York, of which six are fillers. York's
 | `observed(rows, key)` | The values that a key has in your rows, sorted, to pass to one of those. |
 
 - **A combination has the shape of its grid.** One of `cross(shops, cross(products, timeline(days)))` is `(shop, (product, day))`. There can be any number of keys.
-- **Nested keys go together as one value.** With `observed(sales, sale => (sale.region, sale.shop))`, no shop is ever put in another region. A list of pairs of your own works too.
+- **Nested keys go together as one value.** With `observed(sales, sale => (sale.region, sale.shop))`, no shop is ever put in another region. A list of pairs of your own works too. `observed` sorts, so it can't take a variant or an optional. For those, pass `sales.map(sale => (sale.region, sale.shop))`, which keeps the order that they were first seen in.
 - **A lifetime** is `Lifetime.always()`, `since(first)`, `until(last)`, `between(first, last)`, or `during(spans)` for something that comes and goes, as in `Lifetime.during([Span { last: 5 }, Span { first: 9 }])`. Both ends are included, and an end that's `none` is open. `between` and `during` fail with `BackwardSpan` if a span ends before it starts. For nested keys that each have a lifetime, use `a.overlap(b)`.
 
 ## Filling the gaps
@@ -57,7 +57,9 @@ This prints six rows for Bath and two for York, of which six are fillers. York's
 
 It fails with `TooManyRows` if the two together would have more than `limit` rows, and with `WrongFiller` if `filler` makes a row whose key isn't the one that was asked for. A failure of `filler` itself reaches you as it is.
 
-Memory depends on your rows, your lists of values and the limit, and not on the size of the full product. Completing 730,000 sales to 3.6 million rows took under 2 seconds and 1 GB. The limit doesn't bound the time that's spent on combinations that turn out not to be expected: `exclude` is asked about each active one, and a value costs a step for each combination of the earlier keys whose lifetime it doesn't meet, though the keys after it are then skipped. So if only a few pairs of a huge product can exist, list those pairs as one nested key.
+Time and memory depend on your rows, your lists of values, the spans of their lifetimes and the limit, and not on the size of the full product. Completing 730,000 sales to 3.6 million rows took under 2 seconds and 1 GB. Combinations whose lifetimes don't meet are skipped without being tried. The limit doesn't bound two costs:
+- **`exclude` is asked about each active combination.** If only a few pairs of a huge product can exist, list those pairs as one nested key.
+- **Each value has its own copy of its spans.** Giving 100,000 products the same 520 working weeks took 1.7 GB. If a calendar holds for every value, leave the closed times out of the timeline instead.
 
 ## What's proved
 When `fill_gaps` returns:
@@ -86,5 +88,5 @@ That your `filler` made a row with the right key is checked on every call.
 - Other types and shapes of grid. tests/model.tests compares the whole package with a slow model, on generated sales.
 - That `filler` is called in order, and that its failure, or that of `active`, reaches you as it is.
 - That `active` is asked once for each value, and `exclude` once for each active combination.
-- Its speed, and how much it lists: a vast grid is refused soon after the limit, an empty key or lifetimes that don't meet spare it the later keys, and test/large.stet completes a year of sales. Memory was only measured by hand.
+- Its speed, and how much it lists: a vast grid is refused soon after the limit, one in which few lifetimes meet is completed quickly, and test/large.stet completes a year of sales. Memory was only measured by hand.
 - The example above, which test/as_a_user.sh runs from a program that adds the package.

@@ -21,6 +21,7 @@ trait Grid {
   spec is_active_at(self, position: Int) -> Bool
     claim if result { 0 <= position < @times().size }
 
+  // The only positions that are worth searching.
   active_positions(self) -> Runs
     claim every position: Int { result.has(position) == @is_active_at(position) }
 
