@@ -5,9 +5,10 @@ part of complete
 // The times from `first` through `last`, including both. An end that's left out is open.
 pub data Span<T> { first: T? = none, last: T? = none }
 
-// A time is in the lifetime if each of the lists has a span that covers it. There's one list for
-// each lifetime that went into an overlap.
-pub type Lifetime<T: Ordered + Copy + Owned> { requirements: List<List<Span<T>>> }
+// The stretches are in ascending order, with a break between each and the next. A break needn't
+// hold any time, as the one between 1–3 and 4–9 doesn't.
+pub type Lifetime<T: Ordered + Copy + Owned> { stretches: List<Span<T>> }
+  claim are_apart(@stretches)
 
 // The span at this index is the first that ends before it starts. Taking that as empty would hide a
 // pair of swapped dates, and silently leave gaps unfilled.
@@ -26,29 +27,46 @@ pub spec fn Span.is_backward<T: Ordered>(self) -> Bool {
 }
 
 pub spec fn Lifetime.covers(self, time: T) -> Bool {
-  every spans in @requirements {
-    any span in spans { span.covers(time) }
+  any stretch in @stretches { stretch.covers(time) }
+}
+
+// Both times are in the lifetime, with no break between them. Either may be the earlier.
+pub spec fn Lifetime.joins(self, a: T, b: T) -> Bool { any_joins(@stretches, a, b) }
+
+pub spec fn Lifetime.is_unbroken(self) -> Bool {
+  every a: T {
+    every b: T { @joins(a, b) == (@covers(a) and @covers(b)) }
+  }
+}
+
+// One of the spans covers this time, and doesn't end at it.
+pub spec fn any_goes_past<T: Ordered>(spans: [Span<T>], time: T) -> Bool {
+  any span in spans {
+    span.covers(time) and if span.last is some(last) { time < last }
   }
 }
 
 pub fn Lifetime.always() -> Lifetime<T> {
   claim every time: T { result.covers(time) }
+  claim result.is_unbroken()
 
-  Lifetime { requirements: [] }
+  Lifetime { stretches: [Span {}] }
 }
 
 // Active at `first` and ever after.
 pub fn Lifetime.since(first: T) -> Lifetime<T> {
   claim every time: T { result.covers(time) == (first <= time) }
+  claim result.is_unbroken()
 
-  Lifetime { requirements: [[Span { first }]] }
+  Lifetime { stretches: [Span { first }] }
 }
 
 // Active at `last` and ever before.
 pub fn Lifetime.until(last: T) -> Lifetime<T> {
   claim every time: T { result.covers(time) == (time <= last) }
+  claim result.is_unbroken()
 
-  Lifetime { requirements: [[Span { last }]] }
+  Lifetime { stretches: [Span { last }] }
 }
 
 // Active from `first` through `last`. An end that's none is open.
@@ -58,11 +76,13 @@ pub fn Lifetime.between(first: T?, last: T?) -> Lifetime<T> fails BackwardSpan {
     every time: T { result.covers(time) == Span { first, last }.covers(time) }
   }
 
+  claim if succeeds { result.is_unbroken() }
+
   Lifetime.during([Span { first, last }])
 }
 
-// Active in each of the spans, which may be in any order, and may overlap. With none, it's never
-// active.
+// Active in each of the spans, which may be in any order. With none, it's never active. Spans that
+// overlap or share an end are one stretch, and between any others there's a break.
 pub fn Lifetime.during(spans: [Span<T>]) -> Lifetime<T> fails BackwardSpan {
   claim fails == any span in spans { span.is_backward() }
   claim if fails BackwardSpan(refusal) {
@@ -75,27 +95,100 @@ pub fn Lifetime.during(spans: [Span<T>]) -> Lifetime<T> fails BackwardSpan {
     }
   }
 
+  // There's a break wherever a span ends and no other carries on.
+  claim if succeeds {
+    every a: T {
+      every b: T {
+        if a < b {
+          result.joins(a, b) == every time: T {
+            if a <= time < b { any_goes_past(spans, time) }
+          }
+        }
+      }
+    }
+  }
+
   for index, span in spans {
     if span.first is some(first) and span.last is some(last) and last < first {
       fail BackwardSpan { index }
     }
   }
 
-  Lifetime { requirements: [spans.list()] }
+  Lifetime { stretches: merged(spans) }
 }
 
-// Active only while both are. This suits nested keys that each have a lifetime of their own.
+// Makes one span of any that overlap or share an end.
+fn merged<T: Ordered + Copy + Owned>(spans: [Span<T>]) -> List<Span<T>> {
+  proved require every span in spans { not span.is_backward() }
+  claim are_apart(result) and result.size <= spans.size
+  claim every time: T {
+    any_joins(result, time, time) == any_joins(spans, time, time)
+  }
+
+  claim every time: T { any_goes_past(result, time) == any_goes_past(spans, time) }
+
+  var ascending = spans.list()
+  ascending.sort_with((a, b) => a.starts_before(b))
+  var stretches = List<Span<T>>()
+  stretches.reserve(spans.size)
+  for at, span in ascending {
+    invariant are_apart(stretches) and stretches.size <= at
+    invariant every done in stretches {
+      every later in ascending[at..] { not later.starts_before(done) }
+    }
+
+    invariant every time: T {
+      any_joins(stretches, time, time) == any_joins(ascending[..at], time, time)
+    }
+
+    invariant every time: T {
+      any_goes_past(stretches, time) == any_goes_past(ascending[..at], time)
+    }
+
+    if edit stretches.last() is some(latest) and not latest.is_before(span) {
+      if latest.ends_before(span) { latest.last = span.last }
+    } else {
+      stretches.push(span)
+    }
+  }
+
+  stretches
+}
+
+// Active only while both are, and broken wherever either is. This suits nested keys that each have
+// a lifetime of their own.
 pub fn Lifetime.overlap(self, other: Lifetime<T>) -> Lifetime<T> {
   claim every time: T {
     result.covers(time) == (@covers(time) and other.covers(time))
   }
 
-  Lifetime { requirements: @requirements + other.requirements }
+  claim every a: T {
+    every b: T { result.joins(a, b) == (@joins(a, b) and other.joins(a, b)) }
+  }
+
+  var stretches = List<Span<T>>()
+  for at, own in @stretches {
+    invariant are_apart(stretches)
+    invariant every done in stretches {
+      every later in @stretches[at..] { done.is_before(later) }
+    }
+
+    invariant every a: T {
+      every b: T {
+        any_joins(stretches, a, b) == (any_joins(@stretches[..at], a, b) and other.joins(a, b))
+      }
+    }
+
+    stretches.append(other.meeting(own).map(found => own.intersection(found)))
+  }
+
+  Lifetime { stretches }
 }
 
 // The default for the `active` of `cross`.
 pub fn always_active<V, T: Ordered + Copy + Owned>(_value: V) -> Lifetime<T> {
   claim every time: T { result.covers(time) }
+  claim result.is_unbroken()
 
   Lifetime.always()
 }
@@ -107,19 +200,44 @@ fn Lifetime.positions(self, times: [T]) -> Runs {
     result.has(position) == (0 <= position < times.size and @covers(times[position]))
   }
 
-  var positions = Runs.below(times.size)
-  for at, spans in @requirements {
-    invariant every position: Int {
-      positions.has(position)
-        == (0 <= position < times.size and every done in @requirements[..at] {
-          any span in done { span.covers(times[position]) }
-        })
-    }
+  Runs.union(@stretches.map(stretch => span_positions(stretch, times)))
+}
 
-    positions = positions.intersection(Runs.union(spans.map(span => span_positions(span, times))))
+// The stretches that share a time with the span.
+fn Lifetime.meeting(self, span: Span<T>) -> [Span<T>] {
+  claim are_apart(result)
+  claim every found in result {
+    @stretches.has(found) and not found.is_before(span) and not span.is_before(found)
   }
 
-  positions
+  claim every stretch in @stretches {
+    stretch.is_before(span) or span.is_before(stretch) or result.has(stretch)
+  }
+
+  later = @stretches[@stretches.partition_point(stretch => stretch.is_before(span))..]
+  later[..later.partition_point(stretch => not span.is_before(stretch))]
+}
+
+// It's over before the other starts.
+fn Span.is_before<T: Ordered>(self, other: Span<T>) -> Bool {
+  @last is some(last) and other.first is some(first) and last < first
+}
+
+fn Span.starts_before<T: Ordered>(self, other: Span<T>) -> Bool {
+  theirs = other.first else return false
+  if @first is some(own) { own < theirs } else { true }
+}
+
+fn Span.ends_before<T: Ordered>(self, other: Span<T>) -> Bool {
+  own = @last else return false
+  if other.last is some(theirs) { own < theirs } else { true }
+}
+
+fn Span.intersection<T: Ordered + Copy>(self, other: Span<T>) -> Span<T> {
+  Span {
+    first: if @starts_before(other) { other.first } else { @first },
+    last: if @ends_before(other) { @last } else { other.last },
+  }
 }
 
 fn span_positions<T: Ordered>(span: Span<T>, times: [T]) -> Run {
@@ -141,4 +259,14 @@ spec fn is_ascending<T: Ordered>(times: [T]) -> Bool {
   every i in 0..times.size {
     every j in 0..i { times[j] < times[i] }
   }
+}
+
+spec fn are_apart<T: Ordered>(spans: [Span<T>]) -> Bool {
+  (every span in spans { not span.is_backward() }) and every i in 0..spans.size {
+    every j in 0..i { spans[j].is_before(spans[i]) }
+  }
+}
+
+spec fn any_joins<T: Ordered>(spans: [Span<T>], a: T, b: T) -> Bool {
+  any span in spans { span.covers(a) and span.covers(b) }
 }
