@@ -21,3 +21,16 @@ test "an overlap has the breaks of both lifetimes" {
   expect ends(both) == [(1, 3), (4, 5), (6, 7), (9, 9)]
   expect ends(both.overlap(Lifetime.always())) == ends(both)
 }
+
+test "a grid knows of breaks between its times, and beyond them" {
+  grid = cross([0], timeline([2, 8]), active: _ => during([(1, 3), (4, 9), (10, 12)]))
+  expect grid.stays_active((0, 8), each(4, 8, 9))
+  expect not grid.stays_active((0, 8), each(2, 3, 10, 13))
+  expect not grid.stays_active((1, 8), 8)
+}
+
+test "a grid only keeps the stretches that have one of its times" {
+  history = during([(-9, 0), (1, 3), (4, 5), (6, 9), (10, 12)])
+  grid = cross([0], timeline([2, 8]), active: _ => history)
+  expect ends(grid.lifetimes[0]) == [(1, 3), (6, 9)]
+}

@@ -7,7 +7,13 @@ trait Grid {
   type Key: Key + Copy + Owned
 
   // What lifetimes are measured in.
-  type Time: Ordered + Copy + Owned
+  type Time: Ordered + Key + Copy + Owned
+
+  // All of a combination's keys but its time.
+  type Series: Key + Copy + Owned
+
+  series(key: Self.Key) -> Self.Series
+  time(key: Self.Key) -> Self.Time
 
   // The times of the grid's last key.
   times(self) -> [Self.Time]
@@ -28,6 +34,14 @@ trait Grid {
   // Where the combination's time is in `times`.
   spec position(self, key: Self.Key) -> Int
     claim if @has(key) { 0 <= result < @times().size and @is_active_at(result) }
+    claim if @has(key) { @times()[result] == Self.time(key) }
+
+  // Whether each of the combination's keys is active from its time to the other, earlier or later,
+  // with no break. A stretch that has none of the grid's times doesn't count.
+  spec joins(self, key: Self.Key, other: Self.Time) -> Bool
+
+  stays_active(self, key: Self.Key, other: Self.Time) -> Bool
+    claim result == @joins(key, other)
 
   // The grid's order.
   spec precedes(self, a: Self.Key, b: Self.Key) -> Bool
@@ -70,13 +84,18 @@ pub fn timeline<T: Ordered + Key + Copy + Owned>(times: [T]) -> Timeline<T> {
 pub Timeline<T> is Grid {
   Key = T
   Time = T
+  Series = ()
 
+  fn series(_key: T) -> () { () }
+  fn time(key: T) -> T { key }
   fn times(self) -> [T] { @ascending }
   fn active_positions(self) -> Runs { Runs.below(@ascending.size) }
+  fn stays_active(self, _key: T, _other: T) -> Bool { true }
 
   spec fn has(self, key: T) -> Bool { @ascending.has(key) }
   spec fn is_active_at(self, position: Int) -> Bool { 0 <= position < @ascending.size }
   spec fn position(self, key: T) -> Int { @ascending.find(key) else -1 }
+  spec fn joins(self, _key: T, _other: T) -> Bool { true }
   spec fn precedes(self, a: T, b: T) -> Bool { a < b }
 
   fn combinations(self, during: Runs, _room: Int, exclude: fn(T) -> Bool) -> List<T> {
@@ -129,8 +148,12 @@ const only_time: List<()> = [()]
 pub Listed<V> is Grid {
   Key = V
   Time = ()
+  Series = V
 
+  fn series(key: V) -> V { key }
+  fn time(_key: V) -> () { () }
   fn times(self) -> [()] { only_time }
+  fn stays_active(self, _key: V, _other: ()) -> Bool { false }
 
   fn active_positions(self) -> Runs {
     Runs.below(if @values.is_empty() { 0 } else { 1 })
@@ -139,6 +162,7 @@ pub Listed<V> is Grid {
   spec fn has(self, key: V) -> Bool { @values.has(key) }
   spec fn is_active_at(self, position: Int) -> Bool { position == 0 and @values.size > 0 }
   spec fn position(self, _key: V) -> Int { 0 }
+  spec fn joins(self, _key: V, _other: ()) -> Bool { false }
   spec fn precedes(self, a: V, b: V) -> Bool { is_listed_before(@values, a, b) }
 
   fn combinations(self, _during: Runs, _room: Int, exclude: fn(V) -> Bool) -> List<V> {
@@ -147,7 +171,13 @@ pub Listed<V> is Grid {
 }
 
 // A grid of one more key than the grid `Rest`. It holds only the values, and not their product.
-pub type Cross<V: Key + Copy + Owned, Rest: Grid> { roster: Roster<V>, rest: Rest }
+pub type Cross<V: Key + Copy + Owned, Rest: Grid> {
+  roster: Roster<V>,
+
+  // The roster's positions don't show a break between two times, or what's off the timeline.
+  lifetimes: Map<V, Frozen<Lifetime<Rest.Time>>>,
+  rest: Rest,
+}
   claim @roster.members.all_distinct(member => member.value)
 
 // Expects each of the values with each combination of `rest`, in the order that they're listed. A
@@ -183,22 +213,36 @@ pub fn cross<V: Key + Copy + Owned, Rest: Grid, E>(
     }
   }
 
-  var members = List<Member<V>>()
-  candidates = distinct(values)
-  for at, value in candidates {
+  // Its breaks are those of the lifetimes, whatever other times the timeline has.
+  claim if succeeds {
+    every key: (V, Rest.Key) {
+      every other: Rest.Time {
+        if result.has(key) {
+          result.joins(key, other)
+            == ((old rest).joins(key.1, other) and active(key.0).joins(Rest.time(key.1), other))
+        }
+      }
+    }
+  }
+
+  var members = List<Member<V>>(), lifetimes = Map<V, Frozen<Lifetime<Rest.Time>>>()
+
+  var latest = Frozen.of(Lifetime<Rest.Time>.always())
+  for at, value in values {
+    invariant every other: V { lifetimes.has(other) == values[..at].has(other) }
     invariant members.all_distinct(member => member.value)
     invariant every i in 0..members.size {
       every j in 0..i { is_listed_before(values, members[j].value, members[i].value) }
     }
 
-    invariant every member in members { candidates[..at].has(member.value) }
+    invariant every member in members { values[..at].has(member.value) }
     invariant every member in members {
       every position, time in rest.times() {
         member.active.has(position) == active(member.value).covers(time)
       }
     }
 
-    invariant every done in candidates[..at] {
+    invariant every done in values[..at] {
       every time in rest.times() {
         if active(done).covers(time) {
           any member in members { member.value == done }
@@ -206,19 +250,27 @@ pub fn cross<V: Key + Copy + Owned, Rest: Grid, E>(
       }
     }
 
-    positions = active(value).positions(rest.times())
+    if lifetimes.has(value) { continue }
+    (positions, lifetime) = active(value).on_timeline(rest.times())
+
+    // Values in a row often have the same calendar, and then they share one copy.
+    if lifetime != latest.value { latest = Frozen.of(lifetime) }
+    lifetimes[value] = latest
 
     // A value that's never active is dropped, so that a long history doesn't slow a short report.
     if not positions.is_empty() { members.push(Member { value, active: positions }) }
   }
 
-  Cross { roster: Roster.new(members), rest }
+  Cross { roster: Roster.new(members), lifetimes, rest }
 }
 
 pub Cross<V, Rest> is Grid {
   Key = (V, Rest.Key)
   Time = Rest.Time
+  Series = (V, Rest.Series)
 
+  fn series(key: (V, Rest.Key)) -> (V, Rest.Series) { (key.0, Rest.series(key.1)) }
+  fn time(key: (V, Rest.Key)) -> Rest.Time { Rest.time(key.1) }
   fn times(self) -> [Rest.Time] { @rest.times() }
 
   fn active_positions(self) -> Runs {
@@ -236,6 +288,17 @@ pub Cross<V, Rest> is Grid {
   }
 
   spec fn position(self, key: (V, Rest.Key)) -> Int { @rest.position(key.1) }
+
+  spec fn joins(self, key: (V, Rest.Key), other: Rest.Time) -> Bool {
+    @lifetimes.get(key.0) is some(lifetime)
+      and lifetime.joins(Rest.time(key.1), other)
+      and @rest.joins(key.1, other)
+  }
+
+  fn stays_active(self, key: (V, Rest.Key), other: Rest.Time) -> Bool {
+    lifetime = @lifetimes.get(key.0) else return false
+    lifetime.has_stretch_with(Rest.time(key.1), other) and @rest.stays_active(key.1, other)
+  }
 
   spec fn precedes(self, a: (V, Rest.Key), b: (V, Rest.Key)) -> Bool {
     if a.0 == b.0 {

@@ -193,14 +193,47 @@ pub fn always_active<V, T: Ordered + Copy + Owned>(_value: V) -> Lifetime<T> {
   Lifetime.always()
 }
 
-// Returns the positions of the times that are in the lifetime.
-fn Lifetime.positions(self, times: [T]) -> Runs {
+// Returns the positions of the times that are in the lifetime, and the stretches that have any of
+// them. No gap can be in another stretch, so a short report needn't keep a long history.
+fn Lifetime.on_timeline(self, times: [T]) -> (Runs, Lifetime<T>) {
   proved require is_ascending(times)
   claim every position: Int {
-    result.has(position) == (0 <= position < times.size and @covers(times[position]))
+    result.0.has(position) == (0 <= position < times.size and @covers(times[position]))
   }
 
-  Runs.union(@stretches.map(stretch => span_positions(stretch, times)))
+  claim every time in times {
+    every other: T { result.1.joins(time, other) == @joins(time, other) }
+  }
+
+  nearby = @meeting(Span { first: times.first(), last: times.last() })
+  var runs = List<Run>(), stretches = List<Span<T>>()
+  runs.reserve(nearby.size)
+  stretches.reserve(nearby.size)
+  for at, stretch in nearby {
+    invariant are_apart(stretches) and runs.size == stretches.size
+    invariant every kept in stretches { nearby[..at].has(kept) }
+    invariant every done in nearby[..at] {
+      every time in times {
+        if done.covers(time) { stretches.has(done) }
+      }
+    }
+
+    run = span_positions(stretch, times)
+    if run.from < run.to {
+      runs.push(run)
+      stretches.push(stretch)
+    }
+  }
+
+  stretches.shrink_to_fit()
+  (Runs.of_tidy(runs), Lifetime { stretches })
+}
+
+fn Lifetime.has_stretch_with(self, a: T, b: T) -> Bool {
+  claim result == @joins(a, b)
+
+  both = if a < b { Span { first: a, last: b } } else { Span { first: b, last: a } }
+  @meeting(both) is [stretch] and not both.starts_before(stretch) and not stretch.ends_before(both)
 }
 
 // The stretches that share a time with the span.

@@ -8,7 +8,7 @@ internal type Runs { internal readonly list: List<Run> }
   claim are_tidy(@list)
 
 // The runs are in ascending order. None is empty, and no two overlap.
-spec fn are_tidy(runs: [Run]) -> Bool {
+internal spec fn are_tidy(runs: [Run]) -> Bool {
   (every run in runs { run.from < run.to }) and every i in 0..runs.size {
     every j in 0..i { runs[j].to <= runs[i].from }
   }
@@ -25,6 +25,15 @@ internal fn Runs.below(size: Size) -> Runs {
   claim every position: Int { result.has(position) == (0 <= position < size) }
 
   Runs { list: if size == 0 { [] } else { [Run { from: 0, to: size }] } }
+}
+
+// Does what `union` does, for runs that need no sorting or joining.
+internal fn Runs.of_tidy(take list: List<Run>) -> Runs {
+  proved require are_tidy(list)
+  claim every position: Int { result.has(position) == covers(old list, position) }
+
+  list.shrink_to_fit()
+  Runs { list }
 }
 
 // The positions that are in any of the runs, which may be in any order, and may overlap.
