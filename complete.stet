@@ -140,6 +140,20 @@ pub fn fill_gaps<Row: Copy + Owned, G: Grid, E>(
     any combination: G.Key { filler(combination) returns row and key(row) != combination }
   }
 
+  Placement { groups, unexpected } = place_within_limit(rows, grid, limit, key, exclude)
+  Filled { entries, .. } = fill_groups(groups, key, gap => some(filler(gap)))
+  Completed { entries, unexpected }
+}
+
+// Lists the expected combinations, and puts each row with its own. It fails unless there's room for
+// all of the rows, and one more for each gap.
+fn place_within_limit<Row: Copy + Owned, G: Grid>(
+  rows: [Row],
+  grid: G,
+  limit: Int,
+  key: fn(Row) -> G.Key,
+  exclude: fn(G.Key) -> Bool,
+) -> Placement<G.Key, Row> fails TooManyRows {
   prove are_gaps([], rows, grid, key, exclude)
   if rows.size > limit { fail TooManyRows { limit } }
 
@@ -178,7 +192,7 @@ pub fn fill_gaps<Row: Copy + Owned, G: Grid, E>(
     every row in group { key(row) == groups.keys()[i] }
   }
 
-  Completed { entries: fill_groups(groups, key, filler), unexpected }
+  Placement { groups, unexpected }
 }
 
 // The default for the `exclude` of `fill_gaps`.

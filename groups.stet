@@ -55,12 +55,15 @@ fn gap_count<Row: Copy, K: Key>(groups: Map<K, List<Row>>) -> Int {
   groups.count((_, group) => group.is_empty())
 }
 
-// Turns the groups into entries, with a filler for each one that's empty.
+type Filled<K, Row> { entries: List<Entry<Row>>, open_gaps: List<K> }
+
+// Turns the groups into entries, with a filler for each one that's empty. If `filler` returns none,
+// that gap is left open.
 fn fill_groups<Row: Copy + Owned, K: Key + Copy + Owned, E>(
   take groups: Map<K, List<Row>>,
   key: fn(Row) -> K,
-  filler: fn(K) -> Row fails E,
-) -> List<Entry<Row>> fails WrongFiller | E {
+  filler: fn(K) -> Row? fails E,
+) -> Filled<K, Row> fails WrongFiller | E {
   spec keys = (old groups).keys()
   spec lists = (old groups).values()
   spec are_keyed = every i, group in lists {
@@ -68,47 +71,57 @@ fn fill_groups<Row: Copy + Owned, K: Key + Copy + Owned, E>(
   }
 
   claim if succeeds {
-    result.size == lists.sum(group => group.size) + lists.count(group => group.is_empty())
+    result.entries.size + result.open_gaps.size
+      == lists.sum(group => group.size) + lists.count(group => group.is_empty())
   }
 
   claim if succeeds {
     every row: Row {
-      real_copies(result, row) == lists.sum(group => group.count_of(row))
+      real_copies(result.entries, row) == lists.sum(group => group.count_of(row))
     }
   }
 
   claim if succeeds {
-    every entry in result {
+    every entry in result.entries {
       if entry.is_filler {
-        filler(key(entry.row)) returns made and identical(entry.row, made)
+        filler(key(entry.row)) returns some(made) and identical(entry.row, made)
       }
     }
   }
 
+  claim if succeeds {
+    every gap in result.open_gaps {
+      (old groups).get(gap) is some(group) and group.is_empty() and filler(gap) returns none
+    }
+  }
+
   claim if succeeds and are_keyed {
-    every entry in result {
+    every entry in result.entries {
       (old groups).get(key(entry.row)) is some(group) and entry.is_filler == group.is_empty()
     }
   }
 
   claim if succeeds and are_keyed {
     every wanted in keys {
-      any entry in result { key(entry.row) == wanted }
+      result.open_gaps.has(wanted) != any entry in result.entries { key(entry.row) == wanted }
     }
   }
 
   claim if succeeds and are_keyed {
-    every i, group in lists { identical(real_rows(result, keys[i], key), group) }
+    every i, group in lists { identical(real_rows(result.entries, keys[i], key), group) }
   }
 
-  claim if succeeds and are_keyed { are_in_order(result, keys, key) }
+  claim if succeeds and are_keyed { are_in_order(result.entries, keys, key) }
+  claim if succeeds { follow_order(result.open_gaps, keys) }
   claim if fails WrongFiller(_) {
-    any combination: K { filler(combination) returns row and key(row) != combination }
+    any combination: K {
+      filler(combination) returns some(row) and key(row) != combination
+    }
   }
 
-  var entries = List<Entry<Row>>()
+  var entries = List<Entry<Row>>(), open_gaps = List<K>()
   for at, (combination, group) in take groups.into_list() {
-    invariant entries.size
+    invariant entries.size + open_gaps.size
       == lists[..at].sum(done => done.size) + lists[..at].count(done => done.is_empty())
     invariant every row: Row {
       real_copies(entries, row) == lists[..at].sum(done => done.count_of(row))
@@ -124,7 +137,7 @@ fn fill_groups<Row: Copy + Owned, K: Key + Copy + Owned, E>(
 
     invariant if are_keyed {
       every i in 0..at {
-        any entry in entries { key(entry.row) == keys[i] }
+        open_gaps.has(keys[i]) != any entry in entries { key(entry.row) == keys[i] }
       }
     }
 
@@ -133,6 +146,11 @@ fn fill_groups<Row: Copy + Owned, K: Key + Copy + Owned, E>(
     }
 
     invariant if are_keyed { are_in_order(entries, keys, key) }
+    invariant every gap in open_gaps {
+      any i in 0..at { gap == keys[i] and lists[i].is_empty() }
+    }
+
+    invariant follow_order(open_gaps, keys)
 
     prove combination == keys[at] and identical(group, lists[at])
     prove if are_keyed {
@@ -143,7 +161,10 @@ fn fill_groups<Row: Copy + Owned, K: Key + Copy + Owned, E>(
 
     spec before = entries
     if group.is_empty() {
-      entries.push(Entry { row: make_filler(combination, key, filler), is_filler: true })
+      match make_filler(combination, key, filler) {
+        some(row) => entries.push(Entry { row, is_filler: true })
+        none => open_gaps.push(combination)
+      }
     } else {
       for row in take group { entries.push(Entry { row, is_filler: false }) }
       prove identical(entries, before + lists[at].map(row => Entry { row, is_filler: false }))
@@ -163,19 +184,19 @@ fn fill_groups<Row: Copy + Owned, K: Key + Copy + Owned, E>(
     }
   }
 
-  entries
+  Filled { entries, open_gaps }
 }
 
 // A filler with another key would leave its gap open, and could be a row that mustn't exist.
 fn make_filler<Row, K: Key + Copy + Owned, E>(
   wanted: K,
   key: fn(Row) -> K,
-  filler: fn(K) -> Row fails E,
-) -> Row fails WrongFiller | E {
-  claim if succeeds { key(result) == wanted }
-  claim if fails WrongFiller(_) { key(filler(wanted)) != wanted }
+  filler: fn(K) -> Row? fails E,
+) -> Row? fails WrongFiller | E {
+  claim if succeeds and result is some(row) { key(row) == wanted }
+  claim if fails WrongFiller(_) { filler(wanted) is some(row) and key(row) != wanted }
 
-  row = filler(wanted)
+  row = try filler(wanted)
   if key(row) != wanted { fail WrongFiller {} }
   row
 }
@@ -200,6 +221,17 @@ spec fn are_in_order<Row, K: Equal>(entries: [Entry<Row>], keys: [K], key: fn(Ro
             key(entries[j].row) == keys[a] and key(entries[i].row) == keys[b]
           }
         }
+    }
+  }
+}
+
+// These are some of the keys, each once and in their order.
+spec fn follow_order<K: Equal>(gaps: [K], keys: [K]) -> Bool {
+  every i in 0..gaps.size {
+    every j in 0..i {
+      any b in 0..keys.size {
+        any a in 0..b { gaps[j] == keys[a] and gaps[i] == keys[b] }
+      }
     }
   }
 }
