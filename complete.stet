@@ -1,6 +1,7 @@
 // Adds the rows that a list should have had for every expected combination of keys.
 //
-// Describe the combinations as a grid, and then pass it to `fill_gaps` with the rows.
+// Describe the combinations as a grid, and then pass it with the rows to `fill_gaps`, or to
+// `fill_from_neighbours` if a filler depends on the rows around it.
 
 pub module
 
@@ -9,7 +10,7 @@ must not panic
 import ./roster { Member, Roster }
 import ./runs { Run, Runs }
 
-part grids, groups, lifetimes
+part grids, groups, lifetimes, neighbours
 
 // One of the caller's rows, or a filler that stands in for a missing one.
 pub data Entry<Row> { row: Row, is_filler: Bool }

@@ -1,6 +1,8 @@
 // What the caller's functions are asked, which no result shows. Here a row is just its combination.
 
-import complete { Lifetime, TooManyRows, WrongFiller, cross, fill_gaps, timeline }
+import complete {
+  Lifetime, TooManyRows, WrongFiller, cross, fill_from_neighbours, fill_gaps, timeline,
+}
 
 test "`active` is asked once for each value, however often it's listed" {
   var asked = List<Int>()
@@ -52,4 +54,23 @@ test "a wrong filler is refused even if its key is another gap's, and no more ar
   }) fails WrongFiller {}
 
   expect asked == [1, 2]
+}
+
+test "for neighbours, `exclude` is also asked about rows, but not those of inactive or unlisted values" {
+  grid = cross([1], timeline([5]), active: _ => Lifetime.since(3))
+  var asked = List<(Int, Int)>()
+  _ = fill_from_neighbours(
+    [(1, 2), (1, 4), (9, 4)],
+    grid,
+    limit: 99,
+    key: row => row,
+    needs: :nothing,
+    filler: (key, _, _) => key,
+    exclude: key => {
+      asked.push(key)
+      false
+    },
+  )
+
+  expect asked == [(1, 5), (1, 4)]
 }
