@@ -8,7 +8,7 @@ pub module
 must not panic
 
 import ./roster { Member, Roster }
-import ./runs { Run, Runs }
+import ./runs { Run, Runs, are_tidy }
 
 part grids, groups, lifetimes, neighbours
 
@@ -155,6 +155,55 @@ fn place_within_limit<Row: Copy + Owned, G: Grid>(
   key: fn(Row) -> G.Key,
   exclude: fn(G.Key) -> Bool,
 ) -> Placement<G.Key, Row> fails TooManyRows {
+  claim if succeeds {
+    every combination: G.Key {
+      result.groups.has(combination) == is_expected(grid, combination, exclude)
+    }
+  }
+
+  claim if succeeds {
+    every i, later in result.groups.keys() {
+      every j in 0..i { grid.precedes(result.groups.keys()[j], later) }
+    }
+  }
+
+  claim if succeeds {
+    every combination, group in result.groups {
+      identical(group, rows.filter(row => key(row) == combination))
+        and group.is_empty() == not has_row(rows, combination, key)
+    }
+  }
+
+  claim if succeeds {
+    every i, group in result.groups.values() {
+      every row in group { key(row) == result.groups.keys()[i] }
+    }
+  }
+
+  claim if succeeds {
+    identical(result.unexpected, rows.filter(row => not is_expected(grid, key(row), exclude)))
+  }
+
+  claim if succeeds {
+    every row: Row {
+      copies(result.groups, row) + result.unexpected.count_of(row) == rows.count_of(row)
+    }
+  }
+
+  claim if succeeds {
+    row_count(result.groups)
+        + result.groups.values().count(group => group.is_empty())
+        + result.unexpected.size
+      <= limit
+  }
+
+  claim if fails TooManyRows(refusal) { refusal.limit == limit }
+  claim if fails {
+    any gaps: List<G.Key> {
+      are_gaps(gaps, rows, grid, key, exclude) and rows.size + gaps.size > limit
+    }
+  }
+
   prove are_gaps([], rows, grid, key, exclude)
   if rows.size > limit { fail TooManyRows { limit } }
 
@@ -171,6 +220,10 @@ fn place_within_limit<Row: Copy + Owned, G: Grid>(
   }
 
   if expected.size > limit { fail TooManyRows { limit } }
+
+  prove every combination: G.Key {
+    if grid.has(combination) { active.has(grid.position(combination)) }
+  }
 
   prove every row in rows {
     expected.has(key(row)) == is_expected(grid, key(row), exclude)

@@ -250,6 +250,12 @@ pub fn cross<V: Key + Copy + Owned, Rest: Grid, E>(
       }
     }
 
+    invariant every done, kept in lifetimes {
+      every time in rest.times() {
+        every other: Rest.Time { kept.joins(time, other) == active(done).joins(time, other) }
+      }
+    }
+
     if lifetimes.has(value) { continue }
     (positions, lifetime) = active(value).on_timeline(rest.times())
 

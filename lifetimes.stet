@@ -46,6 +46,13 @@ pub spec fn any_goes_past<T: Ordered>(spans: [Span<T>], time: T) -> Bool {
   }
 }
 
+// The spans lead from one time to a later one, with no break.
+pub spec fn goes_on<T: Ordered>(spans: [Span<T>], from: T, to: T) -> Bool {
+  every time: T {
+    if from <= time < to { any_goes_past(spans, time) }
+  }
+}
+
 pub fn Lifetime.always() -> Lifetime<T> {
   claim every time: T { result.covers(time) }
   claim result.is_unbroken()
@@ -99,11 +106,7 @@ pub fn Lifetime.during(spans: [Span<T>]) -> Lifetime<T> fails BackwardSpan {
   claim if succeeds {
     every a: T {
       every b: T {
-        if a < b {
-          result.joins(a, b) == every time: T {
-            if a <= time < b { any_goes_past(spans, time) }
-          }
-        }
+        if a < b { result.joins(a, b) == goes_on(spans, a, b) }
       }
     }
   }
@@ -114,7 +117,16 @@ pub fn Lifetime.during(spans: [Span<T>]) -> Lifetime<T> fails BackwardSpan {
     }
   }
 
-  Lifetime { stretches: merged(spans) }
+  stretches = merged(spans)
+  prove every a: T {
+    every b: T {
+      if a < b { any_joins(stretches, a, b) == goes_on(spans, a, b) }
+    }
+  } by {
+    breaks_are_where_spans_end(stretches, spans, a, b)
+  }
+
+  Lifetime { stretches }
 }
 
 // Makes one span of any that overlap or share an end.
@@ -206,6 +218,12 @@ fn Lifetime.on_timeline(self, times: [T]) -> (Runs, Lifetime<T>) {
   }
 
   nearby = @meeting(Span { first: times.first(), last: times.last() })
+  prove every stretch in @stretches {
+    every time in times {
+      if stretch.covers(time) { nearby.has(stretch) }
+    }
+  }
+
   var runs = List<Run>(), stretches = List<Span<T>>()
   runs.reserve(nearby.size)
   stretches.reserve(nearby.size)
@@ -218,14 +236,33 @@ fn Lifetime.on_timeline(self, times: [T]) -> (Runs, Lifetime<T>) {
       }
     }
 
+    invariant are_tidy(runs)
+    invariant every run in runs {
+      run.to <= times.size and any done in nearby[..at] { done.covers(times[run.to - 1]) }
+    }
+
+    invariant every position, time in times {
+      (any run in runs { run.from <= position < run.to }) == any_joins(nearby[..at], time, time)
+    }
+
     run = span_positions(stretch, times)
     if run.from < run.to {
+      prove stretch.covers(times[run.from])
+      prove every earlier in runs { times[earlier.to - 1] < times[run.from] }
+      prove every earlier in runs { earlier.to <= run.from }
       runs.push(run)
       stretches.push(stretch)
     }
   }
 
   stretches.shrink_to_fit()
+  prove every kept in stretches { @stretches.has(kept) }
+  prove every stretch in @stretches {
+    every time in times {
+      if stretch.covers(time) { stretches.has(stretch) }
+    }
+  }
+
   (Runs.of_tidy(runs), Lifetime { stretches })
 }
 
@@ -302,4 +339,26 @@ spec fn are_apart<T: Ordered>(spans: [Span<T>]) -> Bool {
 
 spec fn any_joins<T: Ordered>(spans: [Span<T>], a: T, b: T) -> Bool {
   any span in spans { span.covers(a) and span.covers(b) }
+}
+
+proof fn breaks_are_where_spans_end<T: Ordered>(
+  stretches: [Span<T>],
+  spans: [Span<T>],
+  a: T,
+  b: T,
+) {
+  require are_apart(stretches) and a < b
+  require every time: T { any_goes_past(stretches, time) == any_goes_past(spans, time) }
+  claim any_joins(stretches, a, b) == goes_on(spans, a, b)
+
+  if any_joins(stretches, a, b) {
+    prove goes_on(stretches, a, b)
+  } else if stretches.first_where(each => each.covers(a)) is some(stretch)
+      and stretch.last is some(last) {
+    prove a <= last < b and not any_goes_past(stretches, last)
+    prove not any_goes_past(spans, last)
+  } else {
+    prove not any_goes_past(stretches, a)
+    prove not any_goes_past(spans, a)
+  }
 }

@@ -5,6 +5,7 @@ import complete { Lifetime, PartlyCompleted, Span, cross, fill_from_neighbours, 
 
 data Price { shop: Text, product: Text, day: Int, pence: Int }
 type Prices = PartlyCompleted<Price, (Text, (Text, Int))>
+data NoPrice {}
 
 const days = 1_000_000
 
@@ -19,7 +20,7 @@ fn carry(rows: [Price], open: Lifetime<Int>, is_closed: fn(Int) -> Bool) -> Pric
     limit: days + rows.size,
     key: row => (row.shop, (row.product, row.day)),
     needs: :previous,
-    filler: ((_, (_, day)), previous, _) => Price { ..(previous else panic("it's needed")), day },
+    filler: ((_, (_, day)), previous, _) => Price { ..(previous else fail NoPrice {}), day },
     exclude: ((_, (_, day))) => is_closed(day),
   )
 
