@@ -42,6 +42,15 @@ trait Grid {
 
   stays_active(self, key: Self.Key, other: Self.Time) -> Bool
     claim result == @joins(key, other)
+    // A stretch has all of its series' combinations between any two of its times.
+    claim every middle: Self.Key {
+      if result
+          and Self.series(middle) == Self.series(key)
+          and (Self.time(key) <= Self.time(middle) <= other
+            or other <= Self.time(middle) <= Self.time(key)) {
+        @joins(key, Self.time(middle)) and @joins(middle, Self.time(middle))
+      }
+    }
 
   // The grid's order.
   spec precedes(self, a: Self.Key, b: Self.Key) -> Bool

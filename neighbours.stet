@@ -34,14 +34,138 @@ pub fn fill_from_neighbours<Row: Copy + Owned, G: Grid, E>(
   exclude: fn(G.Key) -> Bool = exclude_nothing,
   is_near: fn(G.Time, G.Time) -> Bool = any_distance,
 ) -> PartlyCompleted<Row, G.Key> fails TooManyRows | WrongFiller | E {
+  // A filler is only asked for a gap, is given just its neighbours, and always has what it needs.
+  claim before ask_filler<Row, G.Key>(gap, previous, next) {
+    is_expected(grid, gap, exclude)
+      and not has_row(rows, gap, key)
+      and are_neighbours(previous, next, gap, rows, grid, key, exclude, is_near)
+      and not needs.lacks(previous, next)
+  } except [key, filler, exclude, is_near]
+
+  // A filler is just what the caller's function made from those.
+  claim if succeeds {
+    every entry in result.entries {
+      if entry.is_filler {
+        any previous: Row? {
+          any next: Row? {
+            are_neighbours(previous, next, key(entry.row), rows, grid, key, exclude, is_near)
+              and not needs.lacks(previous, next)
+              and filler(key(entry.row), previous, next) returns made
+              and identical(entry.row, made)
+          }
+        }
+      }
+    }
+  }
+
+  // A gap is only left open if it lacks what's needed.
+  claim if succeeds {
+    every gap in result.open_gaps {
+      any previous: Row? {
+        any next: Row? {
+          are_neighbours(previous, next, gap, rows, grid, key, exclude, is_near)
+            and needs.lacks(previous, next)
+        }
+      }
+    }
+  }
+
+  claim if succeeds {
+    every gap in result.open_gaps {
+      is_expected(grid, gap, exclude) and not has_row(rows, gap, key)
+    }
+  }
+
+  // The open gaps are in the grid's order, so none is there twice.
+  claim if succeeds {
+    every i, later in result.open_gaps {
+      every earlier in result.open_gaps[..i] { grid.precedes(earlier, later) }
+    }
+  }
+
+  // Each expected combination has entries or is open, and never both.
+  claim if succeeds {
+    every combination: G.Key {
+      if is_expected(grid, combination, exclude) {
+        result.open_gaps.has(combination)
+          != any entry in result.entries { key(entry.row) == combination }
+      }
+    }
+  }
+
+  // The rest are as for `fill_gaps`, which explains them.
+  claim if succeeds {
+    every row: Row {
+      real_copies(result.entries, row) + result.unexpected.count_of(row) == rows.count_of(row)
+    }
+  }
+
+  claim if succeeds {
+    identical(result.unexpected, rows.filter(row => not is_expected(grid, key(row), exclude)))
+  }
+
+  claim if succeeds {
+    every entry in result.entries {
+      is_expected(grid, key(entry.row), exclude)
+        and entry.is_filler == not has_row(rows, key(entry.row), key)
+    }
+  }
+
+  claim if succeeds {
+    every i, later in result.entries {
+      every earlier in result.entries[..i] {
+        grid.precedes(key(earlier.row), key(later.row))
+          or (key(earlier.row) == key(later.row) and not earlier.is_filler and not later.is_filler)
+      }
+    }
+  }
+
+  claim if succeeds {
+    every combination: G.Key {
+      if is_expected(grid, combination, exclude) {
+        identical(
+          real_rows(result.entries, combination, key),
+          rows.filter(row => key(row) == combination),
+        )
+      }
+    }
+  }
+
+  claim if succeeds {
+    result.entries.size + result.unexpected.size + result.open_gaps.size <= limit
+  }
+
+  claim if fails TooManyRows(refusal) { refusal.limit == limit }
+  claim if fails TooManyRows(_) { ask_filler never called } except [key, filler, exclude, is_near]
+
+  claim if fails TooManyRows(_) {
+    any gaps: List<G.Key> {
+      are_gaps(gaps, rows, grid, key, exclude) and rows.size + gaps.size > limit
+    }
+  }
+
+  claim if fails WrongFiller(_) {
+    any gap: G.Key {
+      any previous: Row? {
+        any next: Row? { filler(gap, previous, next) returns row and key(row) != gap }
+      }
+    }
+  }
+
   Placement { groups, unexpected } = place_within_limit(rows, grid, limit, key, exclude)
   history = history_of(rows, grid, key, exclude)
+  prove every gap: G.Key {
+    if neighbours_of(gap, history, rows, grid, is_near) returns found {
+      are_neighbours(found.0, found.1, gap, rows, grid, key, exclude, is_near)
+    }
+  } by {
+    history_gives_neighbours(gap, history, rows, grid, key, exclude, is_near)
+  }
+
   Filled { entries, open_gaps } = fill_groups(groups, key, gap => {
-    (earlier, later) = nearest(history, G.series(gap), G.time(gap))
-    previous = neighbour(earlier, gap, rows, grid, is_near)
-    next = neighbour(later, gap, rows, grid, is_near)
+    (previous, next) = neighbours_of(gap, history, rows, grid, is_near)
     if needs.are_met(previous is not none, next is not none) {
-      some(filler(gap, previous, next))
+      some(ask_filler(gap, previous, next, filler))
     } else {
       none
     }
@@ -66,6 +190,16 @@ fn Needs.are_met(self, has_previous: Bool, has_next: Bool) -> Bool {
   }
 }
 
+// A claim can't name the calls of a parameter, so they all go through here.
+fn ask_filler<Row, K, E>(
+  gap: K,
+  previous: Row?,
+  next: Row?,
+  filler: fn(K, Row?, Row?) -> Row fails E,
+) -> Row fails E {
+  filler(gap, previous, next)
+}
+
 // A row's time, and its index in the caller's list. These sort by time and then by arrival.
 type Stamp<T> = (T, Size)
 
@@ -78,8 +212,12 @@ fn history_of<Row, G: Grid>(
   key: fn(Row) -> G.Key,
   exclude: fn(G.Key) -> Bool,
 ) -> History<G.Series, G.Time> {
+  claim is_history(result, rows, grid, key, exclude) and are_sorted(result)
+
   var history = Map<G.Series, List<Stamp<G.Time>>>()
   for at, row in rows {
+    invariant is_history(history, rows[..at], grid, key, exclude)
+
     combination = key(row)
     time = G.time(combination)
 
@@ -93,12 +231,39 @@ fn history_of<Row, G: Grid>(
   history
 }
 
+// Returns a gap's previous row and its next.
+fn neighbours_of<Row: Copy + Owned, G: Grid>(
+  gap: G.Key,
+  history: History<G.Series, G.Time>,
+  rows: [Row],
+  grid: G,
+  is_near: fn(G.Time, G.Time) -> Bool,
+) -> (Row?, Row?) {
+  (earlier, later) = nearest(history, G.series(gap), G.time(gap))
+  (neighbour(earlier, gap, rows, grid, is_near), neighbour(later, gap, rows, grid, is_near))
+}
+
 // Returns the series' last stamp before the time, and its first one after it.
 fn nearest<S: Key, T: Ordered + Copy>(
   history: History<S, T>,
   series: S,
   time: T,
 ) -> (Stamp<T>?, Stamp<T>?) {
+  claim if are_sorted(history) and result.0 is some(found) {
+    has_stamp(history, series, found) and found.0 < time
+  }
+
+  claim if are_sorted(history) and result.1 is some(found) {
+    has_stamp(history, series, found) and found.0 > time
+  }
+
+  claim if are_sorted(history) and history.get(series) is some(all) {
+    every stamp in all {
+      (if stamp.0 < time { result.0 is some(found) and stamp <= found })
+        and (if stamp.0 > time { result.1 is some(found) and found <= stamp })
+    }
+  }
+
   stamps = history.get(series) else return (none, none)
   earlier = stamps[..stamps.partition_point(stamp => stamp.0 < time)]
   later = stamps[stamps.partition_point(stamp => stamp.0 <= time)..]
@@ -116,4 +281,161 @@ fn neighbour<Row: Copy, G: Grid>(
 ) -> Row? {
   (time, at) = try stamp
   if grid.stays_active(gap, time) and is_near(time, G.time(gap)) { rows.get(at) } else { none }
+}
+
+// The claims above are written in terms of these definitions, which are never compiled.
+
+pub spec fn Needs.lacks<Row>(self, previous: Row?, next: Row?) -> Bool {
+  (previous is none and self is :previous | :both) or (next is none and self is :next | :both)
+}
+
+pub spec fn are_neighbours<Row, G: Grid>(
+  previous: Row?,
+  next: Row?,
+  gap: G.Key,
+  rows: [Row],
+  grid: G,
+  key: fn(Row) -> G.Key,
+  exclude: fn(G.Key) -> Bool,
+  is_near: fn(G.Time, G.Time) -> Bool,
+) -> Bool {
+  opaque
+  is_neighbour(previous, :earlier, gap, rows, grid, key, exclude, is_near)
+    and is_neighbour(next, :later, gap, rows, grid, key, exclude, is_near)
+}
+
+pub spec type Side = earlier | later
+
+// It's the nearest row on that side if that's near enough, and otherwise it's absent.
+spec fn is_neighbour<Row, G: Grid>(
+  found: Row?,
+  side: Side,
+  gap: G.Key,
+  rows: [Row],
+  grid: G,
+  key: fn(Row) -> G.Key,
+  exclude: fn(G.Key) -> Bool,
+  is_near: fn(G.Time, G.Time) -> Bool,
+) -> Bool {
+  match found {
+    some(given) => any at, row in rows {
+      is_nearest(at, side, gap, rows, grid, key, exclude)
+        and is_near(G.time(key(row)), G.time(gap))
+        and identical(given, row)
+    }
+    none => not any at, row in rows {
+      is_nearest(at, side, gap, rows, grid, key, exclude) and is_near(G.time(key(row)), G.time(gap))
+    }
+  }
+}
+
+// Of the rows that can be neighbours, taken by time and then by arrival, this is the last before
+// the gap or the first after it.
+pub spec fn is_nearest<Row, G: Grid>(
+  at: Int,
+  side: Side,
+  gap: G.Key,
+  rows: [Row],
+  grid: G,
+  key: fn(Row) -> G.Key,
+  exclude: fn(G.Key) -> Bool,
+) -> Bool {
+  own = rows.get(at) else return false
+  time = G.time(key(own))
+  can_be_neighbour(key(own), gap, grid, exclude)
+    and side.is_beyond(time, G.time(gap))
+    and every i, row in rows {
+      if can_be_neighbour(key(row), gap, grid, exclude)
+          and side.is_beyond(G.time(key(row)), G.time(gap)) {
+        if G.time(key(row)) == time {
+          not side.is_beyond(at, i)
+        } else {
+          side.is_beyond(G.time(key(row)), time)
+        }
+      }
+    }
+}
+
+spec fn Side.is_beyond<T: Ordered + Exact>(self, a: T, b: T) -> Bool {
+  if self is :earlier { a < b } else { a > b }
+}
+
+// It's in the gap's series and in the same stretch of each key's lifetime, and isn't excluded.
+spec fn can_be_neighbour<G: Grid>(
+  other: G.Key,
+  gap: G.Key,
+  grid: G,
+  exclude: fn(G.Key) -> Bool,
+) -> Bool {
+  G.series(other) == G.series(gap) and reaches(grid, gap, G.time(other)) and not exclude(other)
+}
+
+// Each of the gap's keys is active from its time to this one, with no break.
+pub spec fn reaches<G: Grid>(grid: G, gap: G.Key, time: G.Time) -> Bool { grid.joins(gap, time) }
+
+spec fn is_history<Row, G: Grid>(
+  history: History<G.Series, G.Time>,
+  rows: [Row],
+  grid: G,
+  key: fn(Row) -> G.Key,
+  exclude: fn(G.Key) -> Bool,
+) -> Bool {
+  (every series, stamps in history {
+    every stamp in stamps {
+      rows.get(stamp.1) is some(row)
+        and G.series(key(row)) == series
+        and G.time(key(row)) == stamp.0
+        and not exclude(key(row))
+    }
+  })
+    and every at, row in rows {
+      if grid.joins(key(row), G.time(key(row))) and not exclude(key(row)) {
+        has_stamp(history, G.series(key(row)), (G.time(key(row)), at))
+      }
+    }
+}
+
+spec fn has_stamp<S: Key, T: Equal>(history: History<S, T>, series: S, stamp: Stamp<T>) -> Bool {
+  history.get(series) is some(stamps) and stamps.has(stamp)
+}
+
+spec fn are_sorted<S: Key, T: Ordered>(history: History<S, T>) -> Bool {
+  every _, stamps in history {
+    every i in 0..stamps.size {
+      every j in 0..i { stamps[j] <= stamps[i] }
+    }
+  }
+}
+
+proof fn history_gives_neighbours<Row: Copy + Owned, G: Grid>(
+  gap: G.Key,
+  history: History<G.Series, G.Time>,
+  rows: [Row],
+  grid: G,
+  key: fn(Row) -> G.Key,
+  exclude: fn(G.Key) -> Bool,
+  is_near: fn(G.Time, G.Time) -> Bool,
+) {
+  require is_history(history, rows, grid, key, exclude) and are_sorted(history)
+  claim if neighbours_of(gap, history, rows, grid, is_near) returns found {
+    are_neighbours(found.0, found.1, gap, rows, grid, key, exclude, is_near)
+  }
+
+  prove every row in rows {
+    grid.stays_active(gap, G.time(key(row))) == grid.joins(gap, G.time(key(row)))
+  }
+
+  prove every at, row in rows {
+    if can_be_neighbour(key(row), gap, grid, exclude) {
+      has_stamp(history, G.series(gap), (G.time(key(row)), at))
+    }
+  }
+
+  prove if neighbours_of(gap, history, rows, grid, is_near) returns found {
+    is_neighbour(found.0, :earlier, gap, rows, grid, key, exclude, is_near)
+  }
+
+  prove if neighbours_of(gap, history, rows, grid, is_near) returns found {
+    is_neighbour(found.1, :later, gap, rows, grid, key, exclude, is_near)
+  }
 }

@@ -3,8 +3,9 @@
 // can't import it.
 
 import ./complete {
-  Completed, Lifetime, TooManyRows, cross, fill_gaps, is_expected, is_listed_before, listed,
-  observed, timeline,
+  Completed, Cross, Lifetime, Needs, PartlyCompleted, Side, Timeline, TooManyRows, are_neighbours,
+  cross, fill_from_neighbours, fill_gaps, is_expected, is_listed_before, is_nearest, listed,
+  observed, reaches, timeline,
 }
 
 pub data Sale { shop: Text, product: Int, day: Int, units: Int }
@@ -271,3 +272,291 @@ pub fn complete_pairs(
 }
 
 pub data NoFiller {}
+
+pub data Price { shop: Text, product: Int, day: Int, pence: Int }
+
+pub type ProductDay = (Text, (Int, Int))
+
+pub fn Price.combination(self) -> ProductDay { (@shop, (@product, @day)) }
+
+// All that decides a gap's neighbours, apart from the rows. The timeline's days aren't part of it.
+pub data Market {
+  shops: Map<Text, Lifetime<Int>>,
+  products: Map<Int, Lifetime<Int>>,
+  impossible: Set<ProductDay>,
+
+  // Pairs of a neighbour's day and a gap's.
+  too_far: Set<(Int, Int)>,
+}
+
+// Neither the shop nor the product has a break between the gap's day and this one.
+pub spec fn Market.joins(self, gap: ProductDay, other_day: Int) -> Bool {
+  opaque
+  (shop, (product, day)) = gap
+  @shops.get(shop) is some(open)
+    and open.joins(day, other_day)
+    and @products.get(product) is some(stocked)
+    and stocked.joins(day, other_day)
+}
+
+// It's a possible price of the gap's shop and product, on the same side of every break.
+pub spec fn Market.bears_on(self, price: Price, gap: ProductDay) -> Bool {
+  (shop, (product, _)) = gap
+  price.shop == shop
+    and price.product == product
+    and not @impossible.has(price.combination())
+    and @joins(gap, price.day)
+}
+
+pub spec fn Market.is_previous(self, at: Int, prices: [Price], gap: ProductDay) -> Bool {
+  (_, (_, day)) = gap
+  prices.get(at) is some(own)
+    and @bears_on(own, gap)
+    and own.day < day
+    and not @too_far.has((own.day, day))
+    and not any i, other in prices {
+      @bears_on(other, gap) and (own.day < other.day < day or (other.day == own.day and i > at))
+    }
+}
+
+pub spec fn Market.is_next(self, at: Int, prices: [Price], gap: ProductDay) -> Bool {
+  (_, (_, day)) = gap
+  prices.get(at) is some(own)
+    and @bears_on(own, gap)
+    and own.day > day
+    and not @too_far.has((own.day, day))
+    and not any i, other in prices {
+      @bears_on(other, gap) and (day < other.day < own.day or (other.day == own.day and i < at))
+    }
+}
+
+pub spec fn Market.gives(
+  self,
+  previous: Price?,
+  next: Price?,
+  prices: [Price],
+  gap: ProductDay,
+) -> Bool {
+  opaque
+  is_previous_right = match previous {
+    some(given) => any at, price in prices { @is_previous(at, prices, gap) and given == price }
+    none => not any at in 0..prices.size { @is_previous(at, prices, gap) }
+  }
+
+  is_previous_right and match next {
+    some(given) => any at, price in prices { @is_next(at, prices, gap) and given == price }
+    none => not any at in 0..prices.size { @is_next(at, prices, gap) }
+  }
+}
+
+// Stands for any way to work out a price from two neighbours. If it's empty, one is copied.
+pub type Estimates = Map<(Price?, Price?), Int>
+
+pub spec fn estimate(estimates: Estimates, previous: Price?, next: Price?) -> Int {
+  opaque
+  estimates.get((previous, next)) else previous?.pence else next?.pence else 0
+}
+
+// The filler's price is the estimate from just its own neighbours.
+pub spec fn Market.explains(self, filler: Price, prices: [Price], estimates: Estimates) -> Bool {
+  opaque
+  any previous: Price? {
+    any next: Price? {
+      @gives(previous, next, prices, filler.combination())
+        and filler.pence == estimate(estimates, previous, next)
+    }
+  }
+}
+
+fn estimated(gap: ProductDay, previous: Price?, next: Price?, estimates: Estimates) -> Price {
+  claim result.combination() == gap and result.pence == estimate(estimates, previous, next)
+
+  (shop, (product, day)) = gap
+  pence = estimates.get((previous, next)) else previous?.pence else next?.pence else 0
+  Price { shop, product, day, pence }
+}
+
+// The rules for neighbours, from the caller's own lists to the result. No claim mentions `days`, so
+// a gap's neighbours are the same whatever other days are listed.
+pub fn complete_prices(
+  prices: [Price],
+  market: Market,
+  days: [Int],
+  needs: Needs,
+  estimates: Estimates,
+  limit: Int,
+) -> PartlyCompleted<Price, ProductDay> {
+  claim if succeeds {
+    every entry in result.entries {
+      if entry.is_filler { market.explains(entry.row, prices, estimates) }
+    }
+  }
+
+  // A caller who needs a neighbour and copies it never gets a price that the shop didn't charge for
+  // that product, or that it charged on the other side of a break.
+  claim if succeeds and needs is not :nothing and estimates.is_empty() {
+    every entry in result.entries {
+      if entry.is_filler {
+        any price in prices {
+          market.bears_on(price, entry.row.combination()) and price.pence == entry.row.pence
+        }
+      }
+    }
+  }
+
+  // Nor is a gap left open if there's a price to carry into it.
+  claim if succeeds and needs is :previous {
+    every gap: ProductDay {
+      if result.open_gaps.has(gap) {
+        not any at in 0..prices.size { market.is_previous(at, prices, gap) }
+      }
+    }
+  }
+
+  claim succeeds or fails TooManyRows(_)
+
+  grid = market.grid(days)
+  prove every gap: ProductDay {
+    every previous: Price? {
+      every next: Price? {
+        if market.is_given_by(grid, previous, next, prices, gap) {
+          market.gives(previous, next, prices, gap)
+        }
+      }
+    }
+  } by {
+    grid_gives_the_same(market, grid, previous, next, prices, gap)
+  }
+
+  prove every row: Price {
+    every previous: Price? {
+      every next: Price? {
+        if market.gives(previous, next, prices, row.combination())
+            and row.pence == estimate(estimates, previous, next) {
+          market.explains(row, prices, estimates)
+        }
+      }
+    }
+  }
+
+  completed = fill_from_neighbours(
+    prices,
+    grid,
+    limit,
+    key: price => price.combination(),
+    needs,
+    filler: (gap, previous, next) => estimated(gap, previous, next, estimates),
+    exclude: key => market.impossible.has(key),
+    is_near: (neighbour, gap) => not market.too_far.has((neighbour, gap)),
+  )
+
+  prove every entry in completed.entries {
+    if entry.is_filler {
+      any previous: Price? {
+        any next: Price? {
+          market.is_given_by(grid, previous, next, prices, entry.row.combination())
+            and entry.row.pence == estimate(estimates, previous, next)
+        }
+      }
+    }
+  }
+
+  completed
+}
+
+type PriceGrid = Cross<Text, Cross<Int, Timeline<Int>>>
+
+fn Market.grid(self, days: [Int]) -> PriceGrid {
+  claim @agrees_with(result)
+
+  by_product = cross(
+    @products.keys(),
+    timeline(days),
+    active: product => @products.get(product) else Lifetime.always(),
+  )
+  spec inner = by_product
+  grid = cross(@shops.keys(), by_product, active: shop => @shops.get(shop) else Lifetime.always())
+  prove every gap: ProductDay {
+    every day: Int {
+      if is_expected(grid, gap, _ => false) { reaches(grid, gap, day) == @joins(gap, day) }
+    }
+  } by {
+    prove @shops.has(gap.0) and @products.has(gap.1.0)
+    prove is_expected(inner, gap.1, _ => false)
+    prove reaches(inner, gap.1, day) == @products[gap.1.0].joins(gap.1.1, day)
+    prove reaches(grid, gap, day)
+      == (reaches(inner, gap.1, day) and @shops[gap.0].joins(gap.1.1, day))
+  }
+
+  grid
+}
+
+// The rest only leads from the package's claims, which speak of a grid, to those above.
+
+spec fn Market.agrees_with(self, grid: PriceGrid) -> Bool {
+  every gap: ProductDay {
+    every day: Int {
+      if is_expected(grid, gap, _ => false) { reaches(grid, gap, day) == @joins(gap, day) }
+    }
+  }
+}
+
+spec fn Market.is_given_by(
+  self,
+  grid: PriceGrid,
+  previous: Price?,
+  next: Price?,
+  prices: [Price],
+  gap: ProductDay,
+) -> Bool {
+  is_expected(grid, gap, key => @impossible.has(key))
+    and are_neighbours(
+      previous,
+      next,
+      gap,
+      prices,
+      grid,
+      price => price.combination(),
+      key => @impossible.has(key),
+      (a, b) => not @too_far.has((a, b)),
+    )
+}
+
+spec fn Market.is_nearest_in(
+  self,
+  grid: PriceGrid,
+  at: Int,
+  side: Side,
+  prices: [Price],
+  gap: ProductDay,
+) -> Bool {
+  is_nearest(at, side, gap, prices, grid, price => price.combination(), key => @impossible.has(key))
+}
+
+proof fn grid_gives_the_same(
+  market: Market,
+  grid: PriceGrid,
+  previous: Price?,
+  next: Price?,
+  prices: [Price],
+  gap: ProductDay,
+) {
+  require market.agrees_with(grid) and market.is_given_by(grid, previous, next, prices, gap)
+  claim market.gives(previous, next, prices, gap)
+
+  prove every price in prices {
+    reaches(grid, gap, price.day) == market.joins(gap, price.day)
+  }
+
+  prove every at, price in prices {
+    market.is_previous(at, prices, gap)
+      == (market.is_nearest_in(grid, at, :earlier, prices, gap)
+        and not market.too_far.has((price.day, gap.1.1)))
+  }
+
+  prove every at, price in prices {
+    market.is_next(at, prices, gap)
+      == (market.is_nearest_in(grid, at, :later, prices, gap)
+        and not market.too_far.has((price.day, gap.1.1)))
+  }
+}
