@@ -59,7 +59,52 @@ It fails with `TooManyRows` if the two together would have more than `limit` row
 
 Time and memory depend on your rows, your lists of values, the spans of their lifetimes and the limit, and not on the size of the full product. Completing 730,000 sales to 3.6 million rows took under 2 seconds and 1 GB. Combinations whose lifetimes don't meet are skipped without being tried. The limit doesn't bound two costs:
 - **`exclude` is asked about each active combination.** If only a few pairs of a huge product can exist, list those pairs as one nested key.
-- **Each value has its own copy of its spans.** Giving 100,000 products the same 520 working weeks took 1.7 GB. If a calendar holds for every value, leave the closed times out of the timeline instead.
+- **Each value has its own copy of its spans.** Giving 100,000 products the same 520 working weeks took 1 GB, and 2 GB when they took turns between two calendars. If a calendar holds for every value, leave the closed times out of the timeline instead. That makes no break, so a neighbour is then carried over those times.
+
+## Filling a gap from its neighbours
+A missing sale is a zero, but a missing price is the last known one. `fill_from_neighbours` takes the same grids, and also gives your filler the gap's previous row and its next.
+
+```stet
+import local/complete { cross, fill_from_neighbours, timeline }
+
+data Price { shop: Text, day: Int, pence: Int }
+data NoPrice {}
+
+fn main() {
+  // The report is for days 10 to 12, and Bath set its first price before that.
+  prices = [
+    Price { shop: "Bath", day: 3, pence: 100 },
+    Price { shop: "York", day: 11, pence: 90 },
+    Price { shop: "Bath", day: 12, pence: 130 },
+  ]
+
+  completed = fill_from_neighbours(
+    prices,
+    cross(["Bath", "York"], timeline([10, 11, 12])),
+    limit: 10_000,
+    key: price => (price.shop, price.day),
+    needs: :previous,
+    filler: ((_, day), previous, _next) => {
+      known = previous else fail NoPrice {}  // It's always there, because of `needs`.
+      Price { ..known, day }
+    },
+  )
+
+  for entry in completed.entries { Console.print("{entry.row} is_filler={entry.is_filler}") }
+  for (shop, day) in completed.open_gaps { Console.print("open: {shop} on day {day}") }
+}
+```
+
+This carries Bath's 100 forward to days 10 and 11, and York's 90 to day 12. York had no price yet on day 10, so that gap is left open.
+
+`fill_from_neighbours(rows, grid, limit, key, needs, filler, exclude:, is_near:)` is like `fill_gaps` in all but these:
+- **The neighbours** are the nearest earlier and later real rows of the gap's *series*, which is the combinations that agree with it in every key but the time. Either may be `none`, and with no timeline both are. Of several rows at one time, the previous is the last that came in, and the next is the first.
+- **A row that's off the timeline can be a neighbour,** though it's still returned in `unexpected`. One that's excluded or outside a lifetime is passed over. So `exclude` is also asked about your rows, and has to cope with times that aren't on the timeline.
+- **Nothing is carried across a break** in any key's lifetime, or in either lifetime of an `overlap`. Spans that overlap or share an end have no break, so days 1–3 and 3–9 are one stretch, but 1–3 and 4–9 are two.
+- **`is_near`** is optional, and is given a neighbour's time and then the gap's, as in `is_near: (neighbour, gap) => (gap - neighbour).abs() <= 7`. A neighbour that fails is `none`, and no farther row is tried.
+- **`needs`** is `:previous`, `:next`, `:both` or `:nothing`. If a gap lacks that, `filler` isn't called for it, and its combination goes in a third list, `open_gaps`, in the order of the keys. Each open gap counts as one row toward `limit`.
+
+A far neighbour takes no longer to find than a near one. Carrying one price over a million days took about a quarter of a second.
 
 ## What's proved
 When `fill_gaps` returns:
@@ -74,10 +119,15 @@ Whether or not it returns:
 - `filler` is never asked for anything but a gap.
 - Nothing in the package can panic, unless memory runs out or one of your functions panics. `stet add` still counts "1 call of `panic`". The source has none, and Stet counts one for a trait whose member takes a function, as the grids' does. To have this proved for your own types, put `must not panic` in your program.
 
-A lifetime covers just the times that you gave it. `between` and `during` fail exactly when a span is backward, and `during` names the first such span.
+Those hold for `fill_from_neighbours` too, with open gaps counted toward the limit, apart from the count of `filler`'s calls, which is only tested there. For that call:
+- Every expected combination has exactly one of these: its real rows, one filler, or one place in `open_gaps`, which is in the order of your keys and has nothing else.
+- `filler` is given just the neighbours that are described above. They're your own rows, unchanged, never from another series or across a break, and the same whatever other times the timeline lists.
+- `filler` always has what it needs, and a gap is only left open if it lacks that.
+
+A lifetime covers just the times that you gave it, and has a break just where a span ends and no other carries on. An `overlap` has the breaks of both. `between` and `during` fail exactly when a span is backward, and `during` names the first such span.
 
 ### Where the proofs stop
-- They're checked for the types and functions in proved.stet, the demo and test/large.stet, which have grids of two and three keys. proved.stet states the rules from a caller's own lists to the result, for three grids: shops by products by days, shops nested in regions by days, and pairs with no timeline.
+- They're checked for the types and functions in proved.stet, the demo and the two programs in test/, which have grids of two and three keys. proved.stet states the rules from a caller's own lists to the result, for three grids: shops by products by days, shops nested in regions by days, and pairs with no timeline. For neighbours it does that for the first of those, so neighbours with nested keys, or with no timeline, are only tested from end to end.
 - The proof about nested keys works out its overlaps first, and has `active` look them up. Calling `overlap` inside `active` is only tested.
 - They suppose that your functions give the same answer each time that they're asked, and that `filler` doesn't itself fail with `TooManyRows` or `WrongFiller`.
 
@@ -86,7 +136,7 @@ That your `filler` made a row with the right key is checked on every call.
 
 ## What's only tested
 - Other types and shapes of grid. tests/model.tests compares the whole package with a slow model, on generated sales.
-- That `filler` is called in order, and that its failure, or that of `active`, reaches you as it is.
-- That `active` is asked once for each value, and `exclude` once for each active combination.
-- Its speed, and how much it lists: a vast grid is refused soon after the limit, one in which few lifetimes meet is completed quickly, and test/large.stet completes a year of sales. Memory was only measured by hand.
-- The example above, which test/as_a_user.sh runs from a program that adds the package.
+- That `filler` is called in order, and by `fill_from_neighbours` once for each filler, and that its failure, or that of `active`, reaches you as it is.
+- That `active` is asked once for each value, and `exclude` once for each active combination. `fill_from_neighbours` asks it about rows too, but never about a value that's inactive or wasn't listed.
+- Its speed, and how much it lists: a vast grid is refused soon after the limit, one in which few lifetimes meet is completed quickly, test/large.stet completes a year of sales, and test/far.stet fills a million gaps from far neighbours. Memory was only measured by hand.
+- The two examples above, which test/as_a_user.sh runs from a program that adds the package.
