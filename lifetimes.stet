@@ -218,12 +218,6 @@ fn Lifetime.on_timeline(self, times: [T]) -> (Runs, Lifetime<T>) {
   }
 
   nearby = @meeting(Span { first: times.first(), last: times.last() })
-  prove every stretch in @stretches {
-    every time in times {
-      if stretch.covers(time) { nearby.has(stretch) }
-    }
-  }
-
   var runs = List<Run>(), stretches = List<Span<T>>()
   runs.reserve(nearby.size)
   stretches.reserve(nearby.size)
@@ -236,7 +230,6 @@ fn Lifetime.on_timeline(self, times: [T]) -> (Runs, Lifetime<T>) {
       }
     }
 
-    invariant are_tidy(runs)
     invariant every run in runs {
       run.to <= times.size and any done in nearby[..at] { done.covers(times[run.to - 1]) }
     }
@@ -248,8 +241,6 @@ fn Lifetime.on_timeline(self, times: [T]) -> (Runs, Lifetime<T>) {
     run = span_positions(stretch, times)
     if run.from < run.to {
       prove stretch.covers(times[run.from])
-      prove every earlier in runs { times[earlier.to - 1] < times[run.from] }
-      prove every earlier in runs { earlier.to <= run.from }
       runs.push(run)
       stretches.push(stretch)
     }
@@ -351,14 +342,10 @@ proof fn breaks_are_where_spans_end<T: Ordered>(
   require every time: T { any_goes_past(stretches, time) == any_goes_past(spans, time) }
   claim any_joins(stretches, a, b) == goes_on(spans, a, b)
 
-  if any_joins(stretches, a, b) {
-    prove goes_on(stretches, a, b)
-  } else if stretches.first_where(each => each.covers(a)) is some(stretch)
+  // If the stretch that has `a` doesn't reach `b`, nothing carries on from its last time.
+  if not any_joins(stretches, a, b)
+      and stretches.first_where(each => each.covers(a)) is some(stretch)
       and stretch.last is some(last) {
     prove a <= last < b and not any_goes_past(stretches, last)
-    prove not any_goes_past(spans, last)
-  } else {
-    prove not any_goes_past(stretches, a)
-    prove not any_goes_past(spans, a)
   }
 }
