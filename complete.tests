@@ -34,3 +34,9 @@ test "a grid only keeps the stretches that have one of its times" {
   grid = cross([0], timeline([2, 8]), active: _ => history)
   expect ends(grid.lifetimes[0]) == [(1, 3), (6, 9)]
 }
+
+test "values in a row share an equal lifetime, and each still has its own" {
+  grid = cross([0, 1, 2, 3], timeline([5]), active: n => Lifetime.since(n / 2))
+  expect grid.lifetimes.size == 2
+  expect [0, 1, 2, 3].map(n => grid.stays_active((n, 5), 0)) == [true, true, false, false]
+}

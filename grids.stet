@@ -184,7 +184,8 @@ pub type Cross<V: Key + Copy + Owned, Rest: Grid> {
   roster: Roster<V>,
 
   // The roster's positions don't show a break between two times, or what's off the timeline.
-  lifetimes: Map<V, Frozen<Lifetime<Rest.Time>>>,
+  lifetimes: List<Lifetime<Rest.Time>>,
+  lifetime_index: Map<V, Size>,
   rest: Rest,
 }
   claim @roster.members.all_distinct(member => member.value)
@@ -234,11 +235,10 @@ pub fn cross<V: Key + Copy + Owned, Rest: Grid, E>(
     }
   }
 
-  var members = List<Member<V>>(), lifetimes = Map<V, Frozen<Lifetime<Rest.Time>>>()
-
-  var latest = Frozen.of(Lifetime<Rest.Time>.always())
+  var members = List<Member<V>>()
+  var lifetimes = List<Lifetime<Rest.Time>>(), lifetime_index = Map<V, Size>()
   for at, value in values {
-    invariant every other: V { lifetimes.has(other) == values[..at].has(other) }
+    invariant every other: V { lifetime_index.has(other) == values[..at].has(other) }
     invariant members.all_distinct(member => member.value)
     invariant every i in 0..members.size {
       every j in 0..i { is_listed_before(values, members[j].value, members[i].value) }
@@ -259,24 +259,25 @@ pub fn cross<V: Key + Copy + Owned, Rest: Grid, E>(
       }
     }
 
-    invariant every done, kept in lifetimes {
-      every time in rest.times() {
+    invariant every done, index in lifetime_index {
+      lifetimes.get(index) is some(kept) and every time in rest.times() {
         every other: Rest.Time { kept.joins(time, other) == active(done).joins(time, other) }
       }
     }
 
-    if lifetimes.has(value) { continue }
+    if lifetime_index.has(value) { continue }
     (positions, lifetime) = active(value).on_timeline(rest.times())
 
     // Values in a row often have the same calendar, and then they share one copy.
-    if lifetime != latest.value { latest = Frozen.of(lifetime) }
-    lifetimes[value] = latest
+    is_repeat = lifetimes.last() is some(latest) and latest == lifetime
+    if not is_repeat { lifetimes.push(lifetime) }
+    lifetime_index[value] = lifetimes.size - 1
 
     // A value that's never active is dropped, so that a long history doesn't slow a short report.
     if not positions.is_empty() { members.push(Member { value, active: positions }) }
   }
 
-  Cross { roster: Roster.new(members), lifetimes, rest }
+  Cross { roster: Roster.new(members), lifetimes, lifetime_index, rest }
 }
 
 pub Cross<V, Rest> is Grid {
@@ -305,14 +306,17 @@ pub Cross<V, Rest> is Grid {
   spec fn position(self, key: (V, Rest.Key)) -> Int { @rest.position(key.1) }
 
   spec fn joins(self, key: (V, Rest.Key), other: Rest.Time) -> Bool {
-    @lifetimes.get(key.0) is some(lifetime)
+    @lifetime_index.get(key.0) is some(index)
+      and @lifetimes.get(index) is some(lifetime)
       and lifetime.joins(Rest.time(key.1), other)
       and @rest.joins(key.1, other)
   }
 
   fn stays_active(self, key: (V, Rest.Key), other: Rest.Time) -> Bool {
-    lifetime = @lifetimes.get(key.0) else return false
-    lifetime.has_stretch_with(Rest.time(key.1), other) and @rest.stays_active(key.1, other)
+    @lifetime_index.get(key.0) is some(index)
+      and @lifetimes.get(index) is some(lifetime)
+      and lifetime.has_stretch_with(Rest.time(key.1), other)
+      and @rest.stays_active(key.1, other)
   }
 
   spec fn precedes(self, a: (V, Rest.Key), b: (V, Rest.Key)) -> Bool {

@@ -1,6 +1,8 @@
 // When each key's value was active. Here a row is just its combination.
 
-import complete { BackwardSpan, Lifetime, Span, TooManyRows, cross, fill_gaps, listed, timeline }
+import complete {
+  BackwardSpan, Cross, Lifetime, Span, Timeline, TooManyRows, cross, fill_gaps, listed, timeline,
+}
 import time { Date }
 
 // Returns the days on which a shop with this lifetime gets fillers.
@@ -116,3 +118,9 @@ fn count_entries_of_two_grids() -> Int {
 }
 
 expect count_entries_of_two_grids() == 2
+
+// This only compiles if a grid holds nothing that a constant can't, such as a Frozen.
+const fixed_grid: Cross<Int, Timeline<Int>> =
+  cross([0], timeline([1, 2]), active: _ => Lifetime.since(2))
+
+expect fill_gaps([], fixed_grid, limit: 1, key: row => row, filler: key => key).entries.size == 1
