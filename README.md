@@ -119,7 +119,7 @@ Whether or not it returns:
 - `filler` is never asked for anything but a gap.
 - Nothing in the package can panic, unless memory runs out or one of your functions panics. `stet add` still counts "1 call of `panic`". The source has none, and Stet counts one for a trait whose member takes a function, as the grids' does. To have this proved for your own types, put `must not panic` in your program.
 
-Those hold for `fill_from_neighbours` too, with open gaps counted toward the limit, apart from the count of `filler`'s calls, which is only tested there. For that call:
+Those hold for `fill_from_neighbours` too, except that a gap may be left open, and the count of `filler`'s calls is only tested. Open gaps count toward the limit. These are also proved of that call:
 - Every expected combination has exactly one of these: its real rows, one filler, or one place in `open_gaps`, which is in the order of your keys and has nothing else.
 - `filler` is given just the neighbours that are described above. They're your own rows, unchanged, never from another series or across a break, and the same whatever other times the timeline lists.
 - `filler` always has what it needs, and a gap is only left open if it lacks that.
