@@ -29,14 +29,15 @@ test "a grid knows of breaks between its times, and beyond them" {
   expect not grid.stays_active((1, 8), 8)
 }
 
-test "a grid only keeps the stretches that have one of its times" {
+test "a grid knows of stretches that have none of its times" {
   history = during([(-9, 0), (1, 3), (4, 5), (6, 9), (10, 12)])
-  grid = cross([0], timeline([2, 8]), active: _ => history)
-  expect ends(grid.lifetimes[0]) == [(1, 3), (6, 9)]
+  grid = cross([0], timeline(each([2, 8].list(), List<Int>())), active: _ => history)
+  day = each(-10..=13)
+  expect grid.stays_active((0, day), day) == (-9 <= day <= 12)
 }
 
-test "values in a row share an equal lifetime, and each still has its own" {
-  grid = cross([0, 1, 2, 3], timeline([5]), active: n => Lifetime.since(n / 2))
+test "values share an equal lifetime wherever they're listed, and each still has its own" {
+  grid = cross(each([0, 1, 2, 3], [0, 2, 1, 3]), timeline([5]), active: n => Lifetime.since(n / 2))
   expect grid.lifetimes.size == 2
   expect [0, 1, 2, 3].map(n => grid.stays_active((n, 5), 0)) == [true, true, false, false]
 }

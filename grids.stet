@@ -37,7 +37,7 @@ trait Grid {
     claim if @has(key) { @times()[result] == Self.time(key) }
 
   // Whether each of the combination's keys is active from its time to the other, earlier or later,
-  // with no break. A stretch that has none of the grid's times doesn't count.
+  // with no break. Neither time need be on the timeline. With no timeline, it's false.
   spec joins(self, key: Self.Key, other: Self.Time) -> Bool
 
   stays_active(self, key: Self.Key, other: Self.Time) -> Bool
@@ -183,8 +183,9 @@ pub Listed<V> is Grid {
 pub type Cross<V: Key + Copy + Owned, Rest: Grid> {
   roster: Roster<V>,
 
-  // The roster's positions don't show a break between two times, or what's off the timeline.
-  lifetimes: List<Lifetime<Rest.Time>>,
+  // The roster's positions don't show a break between two times, or what's off the timeline. Values
+  // often have the same calendar, so each lifetime is kept once, and found by its position.
+  lifetimes: Map<Lifetime<Rest.Time>, ()>,
   lifetime_index: Map<V, Size>,
   rest: Rest,
 }
@@ -227,16 +228,16 @@ pub fn cross<V: Key + Copy + Owned, Rest: Grid, E>(
   claim if succeeds {
     every key: (V, Rest.Key) {
       every other: Rest.Time {
-        if result.has(key) {
-          result.joins(key, other)
-            == ((old rest).joins(key.1, other) and active(key.0).joins(Rest.time(key.1), other))
-        }
+        result.joins(key, other)
+          == (values.has(key.0)
+            and (old rest).joins(key.1, other)
+            and active(key.0).joins(Rest.time(key.1), other))
       }
     }
   }
 
   var members = List<Member<V>>()
-  var lifetimes = List<Lifetime<Rest.Time>>(), lifetime_index = Map<V, Size>()
+  var lifetimes = Map<Lifetime<Rest.Time>, ()>(), lifetime_index = Map<V, Size>()
   for at, value in values {
     invariant every other: V { lifetime_index.has(other) == values[..at].has(other) }
     invariant members.all_distinct(member => member.value)
@@ -260,18 +261,13 @@ pub fn cross<V: Key + Copy + Owned, Rest: Grid, E>(
     }
 
     invariant every done, index in lifetime_index {
-      lifetimes.get(index) is some(kept) and every time in rest.times() {
-        every other: Rest.Time { kept.joins(time, other) == active(done).joins(time, other) }
-      }
+      lifetimes.keys().get(index) is some(kept) and kept == active(done)
     }
 
     if lifetime_index.has(value) { continue }
-    (positions, lifetime) = active(value).on_timeline(rest.times())
-
-    // Values in a row often have the same calendar, and then they share one copy.
-    is_repeat = lifetimes.last() is some(latest) and latest == lifetime
-    if not is_repeat { lifetimes.push(lifetime) }
-    lifetime_index[value] = lifetimes.size - 1
+    lifetime = active(value)
+    positions = lifetime.on_timeline(rest.times())
+    lifetime_index[value] = lifetimes.position_or_insert(lifetime, ())
 
     // A value that's never active is dropped, so that a long history doesn't slow a short report.
     if not positions.is_empty() { members.push(Member { value, active: positions }) }
@@ -307,15 +303,15 @@ pub Cross<V, Rest> is Grid {
 
   spec fn joins(self, key: (V, Rest.Key), other: Rest.Time) -> Bool {
     @lifetime_index.get(key.0) is some(index)
-      and @lifetimes.get(index) is some(lifetime)
+      and @lifetimes.keys().get(index) is some(lifetime)
       and lifetime.joins(Rest.time(key.1), other)
       and @rest.joins(key.1, other)
   }
 
   fn stays_active(self, key: (V, Rest.Key), other: Rest.Time) -> Bool {
     @lifetime_index.get(key.0) is some(index)
-      and @lifetimes.get(index) is some(lifetime)
-      and lifetime.has_stretch_with(Rest.time(key.1), other)
+      and index < @lifetimes.size
+      and @lifetimes.key_at(index).has_stretch_with(Rest.time(key.1), other)
       and @rest.stays_active(key.1, other)
   }
 

@@ -205,31 +205,17 @@ pub fn always_active<V, T: Ordered + Copy + Owned>(_value: V) -> Lifetime<T> {
   Lifetime.always()
 }
 
-// Returns the positions of the times that are in the lifetime, and the stretches that have any of
-// them. No gap can be in another stretch, so a short report needn't keep a long history.
-fn Lifetime.on_timeline(self, times: [T]) -> (Runs, Lifetime<T>) {
+// Returns the positions of the times that are in the lifetime.
+fn Lifetime.on_timeline(self, times: [T]) -> Runs {
   proved require is_ascending(times)
   claim every position: Int {
-    result.0.has(position) == (0 <= position < times.size and @covers(times[position]))
-  }
-
-  claim every time in times {
-    every other: T { result.1.joins(time, other) == @joins(time, other) }
+    result.has(position) == (0 <= position < times.size and @covers(times[position]))
   }
 
   nearby = @meeting(Span { first: times.first(), last: times.last() })
-  var runs = List<Run>(), stretches = List<Span<T>>()
+  var runs = List<Run>()
   runs.reserve(nearby.size)
-  stretches.reserve(nearby.size)
   for at, stretch in nearby {
-    invariant are_apart(stretches) and runs.size == stretches.size
-    invariant every kept in stretches { nearby[..at].has(kept) }
-    invariant every done in nearby[..at] {
-      every time in times {
-        if done.covers(time) { stretches.has(done) }
-      }
-    }
-
     invariant every run in runs {
       run.to <= times.size and any done in nearby[..at] { done.covers(times[run.to - 1]) }
     }
@@ -239,22 +225,10 @@ fn Lifetime.on_timeline(self, times: [T]) -> (Runs, Lifetime<T>) {
     }
 
     run = span_positions(stretch, times)
-    if run.from < run.to {
-      prove stretch.covers(times[run.from])
-      runs.push(run)
-      stretches.push(stretch)
-    }
+    if run.from < run.to { runs.push(run) }
   }
 
-  stretches.shrink_to_fit()
-  prove every kept in stretches { @stretches.has(kept) }
-  prove every stretch in @stretches {
-    every time in times {
-      if stretch.covers(time) { stretches.has(stretch) }
-    }
-  }
-
-  (Runs.of_tidy(runs), Lifetime { stretches })
+  Runs.of_tidy(runs)
 }
 
 fn Lifetime.has_stretch_with(self, a: T, b: T) -> Bool {
