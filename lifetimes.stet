@@ -235,7 +235,10 @@ fn Lifetime.has_stretch_with(self, a: T, b: T) -> Bool {
   claim result == @joins(a, b)
 
   both = if a < b { Span { first: a, last: b } } else { Span { first: b, last: a } }
-  @meeting(both) is [stretch] and not both.starts_before(stretch) and not stretch.ends_before(both)
+  at = @stretches.partition_point(stretch => stretch.is_before(both))
+  @stretches.get(at) is some(stretch)
+    and not both.starts_before(stretch)
+    and not stretch.ends_before(both)
 }
 
 // The stretches that share a time with the span.
