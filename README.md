@@ -74,6 +74,7 @@ fn main() {
   // The report is for days 10 to 12, and Bath set its first price before that.
   prices = [
     Price { shop: "Bath", day: 3, pence: 100 },
+    Price { shop: "Yrok", day: 4, pence: 80 },
     Price { shop: "York", day: 11, pence: 90 },
     Price { shop: "Bath", day: 12, pence: 130 },
   ]
@@ -92,17 +93,20 @@ fn main() {
 
   for entry in completed.entries { Console.print("{entry.row} is_filler={entry.is_filler}") }
   for (shop, day) in completed.open_gaps { Console.print("open: {shop} on day {day}") }
+  for price in completed.off_timeline { Console.print("off the timeline: {price}") }
+  for price in completed.unexpected { Console.print("unexpected: {price}") }
 }
 ```
 
-This carries Bath's 100 forward to days 10 and 11, and York's 90 to day 12. York had no price yet on day 10, so that gap is left open.
+This carries Bath's 100 forward to days 10 and 11, and York's 90 to day 12. York had no price yet on day 10, so that gap is left open. Bath's price from day 3 comes back in `off_timeline`, and only the misspelt "Yrok" is unexpected.
 
 `fill_from_neighbours(rows, grid, limit, key, needs, filler, exclude:, is_near:)` is like `fill_gaps` in all but these:
 - **The neighbours** are the nearest earlier and later real rows of the gap's *series*, which is the combinations that agree with it in every key but the time. Either may be `none`, and with no timeline both are. Of several rows at one time, the previous is the last that came in, and the next is the first.
-- **A row that's off the timeline can be a neighbour,** though it's still returned in `unexpected`. One that's excluded or outside a lifetime is passed over. So `exclude` is also asked about your rows, and has to cope with times that aren't on the timeline.
+- **A row that's off the timeline can be a neighbour.** One that's excluded or outside a lifetime is passed over. So `exclude` is also asked about your rows, and has to cope with times that aren't on the timeline.
+- **`off_timeline`** has the rows whose times the timeline doesn't list, whether or not they were neighbours. But a row that has a value that you didn't list, is outside a lifetime or is excluded goes in `unexpected` instead, whatever its time, so each row still comes back once. Both lists are in the order that the rows came in, and count toward `limit`. With no timeline, `off_timeline` is empty.
 - **Nothing is carried across a break** in any key's lifetime, or in either lifetime of an `overlap`. Spans that overlap or share an end have no break, so days 1–3 and 3–9 are one stretch, but 1–3 and 4–9 are two.
 - **`is_near`** is optional, and is given a neighbour's time and then the gap's, as in `is_near: (neighbour, gap) => (gap - neighbour).abs() <= 7`. A neighbour that fails is `none`, and no farther row is tried.
-- **`needs`** is `:previous`, `:next`, `:both` or `:nothing`. If a gap lacks that, `filler` isn't called for it, and its combination goes in a third list, `open_gaps`, in the order of the keys. Each open gap counts as one row toward `limit`.
+- **`needs`** is `:previous`, `:next`, `:both` or `:nothing`. If a gap lacks that, `filler` isn't called for it, and its combination goes in `open_gaps`, in the order of the keys. Each open gap counts as one row toward `limit`.
 
 A far neighbour takes no longer to find than a near one. Carrying one price over a million days took about a quarter of a second.
 

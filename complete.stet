@@ -141,7 +141,17 @@ pub fn fill_gaps<Row: Copy + Owned, G: Grid, E>(
     any combination: G.Key { filler(combination) returns row and key(row) != combination }
   }
 
-  Placement { groups, unexpected } = place_within_limit(rows, grid, limit, key, exclude)
+  Placement { groups, is_placed } = place_within_limit(rows, grid, limit, key, exclude)
+  var unexpected = List<Row>()
+  for at, row in rows {
+    invariant identical(
+      unexpected,
+      rows[..at].filter(done => not is_expected(grid, key(done), exclude)),
+    )
+
+    if is_placed.get(at) == false { unexpected.push(row) }
+  }
+
   Filled { entries, .. } = fill_groups(groups, key, gap => some(filler(gap)))
   Completed { entries, unexpected }
 }
@@ -155,6 +165,8 @@ fn place_within_limit<Row: Copy + Owned, G: Grid>(
   key: fn(Row) -> G.Key,
   exclude: fn(G.Key) -> Bool,
 ) -> Placement<G.Key, Row> fails TooManyRows {
+  spec unplaced = rows.filter(row => not is_expected(grid, key(row), exclude))
+
   claim if succeeds {
     every combination: G.Key {
       result.groups.has(combination) == is_expected(grid, combination, exclude)
@@ -181,19 +193,19 @@ fn place_within_limit<Row: Copy + Owned, G: Grid>(
   }
 
   claim if succeeds {
-    identical(result.unexpected, rows.filter(row => not is_expected(grid, key(row), exclude)))
+    result.is_placed == rows.map(row => is_expected(grid, key(row), exclude))
   }
 
   claim if succeeds {
     every row: Row {
-      copies(result.groups, row) + result.unexpected.count_of(row) == rows.count_of(row)
+      copies(result.groups, row) + unplaced.count_of(row) == rows.count_of(row)
     }
   }
 
   claim if succeeds {
     row_count(result.groups)
         + result.groups.values().count(group => group.is_empty())
-        + result.unexpected.size
+        + unplaced.size
       <= limit
   }
 
@@ -229,8 +241,8 @@ fn place_within_limit<Row: Copy + Owned, G: Grid>(
     expected.has(key(row)) == is_expected(grid, key(row), exclude)
   }
 
-  Placement { groups, unexpected } = place_rows(rows, expected, key)
-  prove identical(unexpected, rows.filter(row => not is_expected(grid, key(row), exclude)))
+  Placement { groups, is_placed } = place_rows(rows, expected, key)
+  prove identical(unplaced, rows.filter(row => not groups.keys().has(key(row))))
   prove gap_count(groups) == gaps_among(groups.keys(), rows, key).size by {
     empty_groups_are_gaps(groups.keys(), groups.values(), rows, key)
   }
@@ -246,7 +258,7 @@ fn place_within_limit<Row: Copy + Owned, G: Grid>(
     every row in group { key(row) == groups.keys()[i] }
   }
 
-  Placement { groups, unexpected }
+  Placement { groups, is_placed }
 }
 
 // The default for the `exclude` of `fill_gaps`.

@@ -2,27 +2,35 @@
 
 part of complete
 
-// Each expected combination has a group of real rows, which is empty if it needs a filler.
-type Placement<K: Key, Row> { groups: Map<K, List<Row>>, unexpected: List<Row> }
+type Placement<K: Key, Row> {
+  // Each expected combination has a group of real rows, which is empty if it needs a filler.
+  groups: Map<K, List<Row>>,
+
+  // For each of the caller's rows, whether it's in a group. It's read with `get`, since an index
+  // would leave a guard in a user's build.
+  is_placed: List<Bool>,
+}
 
 fn place_rows<Row: Copy, K: Key + Copy>(
   rows: [Row],
   take expected: List<K>,
   key: fn(Row) -> K,
 ) -> Placement<K, Row> {
+  spec unplaced = rows.filter(row => not (old expected).has(key(row)))
+
   proved require expected.all_distinct(combination => combination)
   claim result.groups.keys() == old expected
   claim every combination, group in result.groups {
     identical(group, rows.filter(row => key(row) == combination))
   }
 
-  claim identical(result.unexpected, rows.filter(row => not (old expected).has(key(row))))
-  claim row_count(result.groups) + result.unexpected.size == rows.size
+  claim result.is_placed == rows.map(row => (old expected).has(key(row)))
+  claim row_count(result.groups) + unplaced.size == rows.size
   claim every row: Row {
-    copies(result.groups, row) + result.unexpected.count_of(row) == rows.count_of(row)
+    copies(result.groups, row) + unplaced.count_of(row) == rows.count_of(row)
   }
 
-  var groups = Map<K, List<Row>>(), unexpected = List<Row>()
+  var groups = Map<K, List<Row>>(), is_placed = List<Bool>()
   groups.reserve(expected.size)
   for at, combination in take expected {
     invariant groups.keys() == (old expected)[..at]
@@ -37,16 +45,24 @@ fn place_rows<Row: Copy, K: Key + Copy>(
       identical(group, rows[..at].filter(done => key(done) == combination))
     }
 
-    invariant identical(unexpected, rows[..at].filter(done => not (old expected).has(key(done))))
-    invariant row_count(groups) + unexpected.size == at
+    invariant is_placed == rows[..at].map(done => (old expected).has(key(done)))
+    invariant row_count(groups) + rows[..at].filter(done => not (old expected).has(key(done))).size
+      == at
     invariant every other: Row {
-      copies(groups, other) + unexpected.count_of(other) == rows[..at].count_of(other)
+      copies(groups, other)
+          + rows[..at].filter(done => not (old expected).has(key(done))).count_of(other)
+        == rows[..at].count_of(other)
     }
 
-    if edit groups.get(key(row)) is some(group) { group.push(row) } else { unexpected.push(row) }
+    if edit groups.get(key(row)) is some(group) {
+      group.push(row)
+      is_placed.push(true)
+    } else {
+      is_placed.push(false)
+    }
   }
 
-  Placement { groups, unexpected }
+  Placement { groups, is_placed }
 }
 
 fn gap_count<Row: Copy, K: Key>(groups: Map<K, List<Row>>) -> Int {

@@ -5,10 +5,17 @@ part of complete
 // The neighbours that a filler can't be made without.
 pub type Needs = previous | next | both | nothing
 
-// Each of the caller's rows is in exactly one of the first two lists, which are as in Completed.
+// Each of the caller's rows is in exactly one of the first three lists.
 pub data PartlyCompleted<Row, K> {
+  // The real rows and the fillers of the expected combinations, in the grid's order.
   entries: List<Entry<Row>>,
+
+  // The rows that have a value that wasn't listed, are outside a lifetime or are excluded, on the
+  // timeline or off it, in the order that they came in.
   unexpected: List<Row>,
+
+  // The other rows whose times the timeline doesn't list, in the order that they came in.
+  off_timeline: List<Row>,
 
   // The combinations that lacked a neighbour that their fillers need, in the grid's order.
   open_gaps: List<K>,
@@ -24,6 +31,9 @@ pub data PartlyCompleted<Row, K> {
 //
 // A gap that lacks what `needs` names is left open, and `filler` isn't called for it. It still
 // counts as a row toward `limit`.
+//
+// Being off the timeline doesn't make a row unexpected. If nothing else does, it's returned in
+// `off_timeline`, and it counts toward `limit` too.
 pub fn fill_from_neighbours<Row: Copy + Owned, G: Grid, E>(
   rows: [Row],
   grid: G,
@@ -93,15 +103,25 @@ pub fn fill_from_neighbours<Row: Copy + Owned, G: Grid, E>(
     }
   }
 
-  // The rest are as for `fill_gaps`, which explains them.
   claim if succeeds {
-    every row: Row {
-      real_copies(result.entries, row) + result.unexpected.count_of(row) == rows.count_of(row)
-    }
+    identical(result.unexpected, rows.filter(row => is_mistaken(grid, key(row), exclude)))
   }
 
   claim if succeeds {
-    identical(result.unexpected, rows.filter(row => not is_expected(grid, key(row), exclude)))
+    identical(
+      result.off_timeline,
+      rows.filter(row => is_only_off_timeline(grid, key(row), exclude)),
+    )
+  }
+
+  // The rest are as for `fill_gaps`, which explains them.
+  claim if succeeds {
+    every row: Row {
+      real_copies(result.entries, row)
+          + result.unexpected.count_of(row)
+          + result.off_timeline.count_of(row)
+        == rows.count_of(row)
+    }
   }
 
   claim if succeeds {
@@ -132,7 +152,8 @@ pub fn fill_from_neighbours<Row: Copy + Owned, G: Grid, E>(
   }
 
   claim if succeeds {
-    result.entries.size + result.unexpected.size + result.open_gaps.size <= limit
+    result.entries.size + result.unexpected.size + result.off_timeline.size + result.open_gaps.size
+      <= limit
   }
 
   claim if fails TooManyRows(refusal) { refusal.limit == limit }
@@ -152,8 +173,8 @@ pub fn fill_from_neighbours<Row: Copy + Owned, G: Grid, E>(
     }
   }
 
-  Placement { groups, unexpected } = place_within_limit(rows, grid, limit, key, exclude)
-  history = history_of(rows, grid, key, exclude)
+  Placement { groups, is_placed } = place_within_limit(rows, grid, limit, key, exclude)
+  Survey { history, unexpected, off_timeline } = survey(rows, is_placed, grid, key, exclude)
   prove every gap: G.Key {
     if neighbours_of(gap, history, rows, grid, is_near) returns found {
       are_neighbours(found.0, found.1, gap, rows, grid, key, exclude, is_near)
@@ -171,7 +192,7 @@ pub fn fill_from_neighbours<Row: Copy + Owned, G: Grid, E>(
     }
   })
 
-  PartlyCompleted { entries, unexpected, open_gaps }
+  PartlyCompleted { entries, unexpected, off_timeline, open_gaps }
 }
 
 // The default for the `is_near` of `fill_from_neighbours`.
@@ -206,17 +227,41 @@ type Stamp<T> = (T, Size)
 // The sorted stamps of each series, for the rows that may be neighbours.
 type History<S: Key, T> = Map<S, List<Stamp<T>>>
 
-fn history_of<Row, G: Grid>(
+type Survey<Row, S: Key, T> {
+  history: History<S, T>,
+  unexpected: List<Row>,
+  off_timeline: List<Row>,
+}
+
+// Finds the rows that may be neighbours. If such a row wasn't placed, that can only be for its
+// time, so the same pass divides the unplaced rows between their two lists.
+fn survey<Row: Copy, G: Grid>(
   rows: [Row],
+  is_placed: [Bool],
   grid: G,
   key: fn(Row) -> G.Key,
   exclude: fn(G.Key) -> Bool,
-) -> History<G.Series, G.Time> {
-  claim is_history(result, rows, grid, key, exclude) and are_sorted(result)
+) -> Survey<Row, G.Series, G.Time> {
+  proved require is_placed == rows.map(row => is_expected(grid, key(row), exclude))
+  claim is_history(result.history, rows, grid, key, exclude) and are_sorted(result.history)
+  claim identical(result.unexpected, rows.filter(row => is_mistaken(grid, key(row), exclude)))
+  claim identical(
+    result.off_timeline,
+    rows.filter(row => is_only_off_timeline(grid, key(row), exclude)),
+  )
 
   var history = Map<G.Series, List<Stamp<G.Time>>>()
+  var unexpected = List<Row>(), off_timeline = List<Row>()
   for at, row in rows {
     invariant is_history(history, rows[..at], grid, key, exclude)
+    invariant identical(
+      unexpected,
+      rows[..at].filter(done => is_mistaken(grid, key(done), exclude)),
+    )
+    invariant identical(
+      off_timeline,
+      rows[..at].filter(done => is_only_off_timeline(grid, key(done), exclude)),
+    )
 
     combination = key(row)
     time = G.time(combination)
@@ -224,11 +269,14 @@ fn history_of<Row, G: Grid>(
     // In this order, `exclude` is never asked about a value that's inactive or wasn't listed.
     if grid.stays_active(combination, time) and not exclude(combination) {
       history.get_or_insert(G.series(combination), []).push((time, at))
+      if is_placed.get(at) == false { off_timeline.push(row) }
+    } else if is_placed.get(at) == false {
+      unexpected.push(row)
     }
   }
 
   for _, edit stamps in history { stamps.sort() }
-  history
+  Survey { history, unexpected, off_timeline }
 }
 
 // Returns a gap's previous row and its next.
@@ -284,6 +332,21 @@ fn neighbour<Row: Copy, G: Grid>(
 }
 
 // The claims above are written in terms of these definitions, which are never compiled.
+
+// Its values are listed and active, and it isn't excluded, but the timeline doesn't list its time.
+pub spec fn is_only_off_timeline<G: Grid>(
+  grid: G,
+  combination: G.Key,
+  exclude: fn(G.Key) -> Bool,
+) -> Bool {
+  time = G.time(combination)
+  reaches(grid, combination, time) and not exclude(combination) and not grid.times().has(time)
+}
+
+pub spec fn is_mistaken<G: Grid>(grid: G, combination: G.Key, exclude: fn(G.Key) -> Bool) -> Bool {
+  not is_expected(grid, combination, exclude)
+    and not is_only_off_timeline(grid, combination, exclude)
+}
 
 pub spec fn Needs.lacks<Row>(self, previous: Row?, next: Row?) -> Bool {
   (previous is none and self is :previous | :both) or (next is none and self is :next | :both)

@@ -43,4 +43,6 @@ Price { shop: "Bath", day: 12, pence: 130 } is_filler=false
 Price { shop: "York", day: 11, pence: 90 } is_filler=false
 Price { shop: "York", day: 12, pence: 90 } is_filler=true
 open: York on day 10
+off the timeline: Price { shop: "Bath", day: 3, pence: 100 }
+unexpected: Price { shop: "Yrok", day: 4, pence: 80 }
 END

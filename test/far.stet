@@ -35,13 +35,17 @@ fn carries_one_price() -> Bool {
   completed.entries.size == days
     and completed.entries.all(entry => entry.is_filler and entry.row.pence == 100)
     and completed.open_gaps.is_empty()
-    and completed.unexpected == [price(0, 100)]
+    and completed.off_timeline == [price(0, 100)]
+    and completed.unexpected.is_empty()
 }
 
 fn passes_over_excluded_rows() -> Bool {
   rows = List.filled_by(days, n => price(-n, 999)) + [price(-days, 100)]
   completed = carry(rows, Lifetime.always(), day => -days < day <= 0)
-  completed.entries.size == days and completed.entries.all(entry => entry.row.pence == 100)
+  completed.entries.size == days
+    and completed.entries.all(entry => entry.row.pence == 100)
+    and completed.unexpected == rows.first_items(days)
+    and completed.off_timeline == [price(-days, 100)]
 }
 
 // Each stretch has four days, and a price on the second.

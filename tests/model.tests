@@ -37,10 +37,12 @@ fn World.is_active(self, owner: Owner, day: Day) -> Bool {
   own.is_empty() or own.any(period => (period.first else day) <= day <= (period.last() else day))
 }
 
-fn World.expects(self, sale: Sale) -> Bool {
+fn World.expects(self, sale: Sale) -> Bool { @allows(sale) and @days.has(sale.day) }
+
+// Its values are listed, it's inside their lifetimes, and it isn't excluded.
+fn World.allows(self, sale: Sale) -> Bool {
   @sales.any(seen => seen.region == sale.region and seen.shop == sale.shop)
     and @products.has(sale.product)
-    and @days.has(sale.day)
     and @is_active(:region(sale.region), sale.day)
     and @is_active(:shop(sale.shop), sale.day)
     and @is_active(:product(sale.product), sale.day)
@@ -162,9 +164,14 @@ type Outcome = PartlyCompleted<Sale, ((Bool, Id), (Id, Int))>
 
 fn World.neighbours_by_model(self, policy: Policy, edit calls: List<Given>) -> Outcome {
   all_days: List<Day> = [0, 1, 2, 3, 4, 5]
-  completed = @by_model()
-  var outcome = Outcome { entries: [], unexpected: completed.unexpected, open_gaps: [] }
-  for entry in completed.entries {
+  var outcome = Outcome {
+    entries: [],
+    unexpected: @sales.filter(sale => not @allows(sale)),
+    off_timeline: @sales.filter(sale => @allows(sale) and not @days.has(sale.day)),
+    open_gaps: [],
+  }
+
+  for entry in @by_model().entries {
     if entry.is_filler {
       blank = entry.row
       previous = @neighbour(blank, all_days[..blank.day].reversed(), policy)
@@ -209,7 +216,8 @@ fn World.neighbours_by_package(
 fn expect_same_neighbours(world: World, policy: Policy) {
   var wanted_calls = List<Given>(), calls = List<Given>()
   wanted = world.neighbours_by_model(policy, edit wanted_calls)
-  size = wanted.entries.size + wanted.unexpected.size + wanted.open_gaps.size
+  size =
+    wanted.entries.size + wanted.unexpected.size + wanted.off_timeline.size + wanted.open_gaps.size
 
   expect world.neighbours_by_package(policy, size - 1, edit calls) fails TooManyRows { .. }
   expect calls.is_empty()

@@ -107,7 +107,7 @@ test "a filler that needs nothing is given what there is" {
     == [(1, none, (2, 100)), (3, (2, 100), (5, 130)), (4, (2, 100), (5, 130)), (6, (5, 130), none)]
 }
 
-test "rows that are off the timeline are neighbours, and are still unexpected" {
+test "rows that are off the timeline are neighbours, and have a list of their own" {
   rows = [(20, 150), (3, 90), (12, 120), (1, 80)]
   expect given(rows, [10, 11, 14, 15]) == [
     (10, (3, 90), (12, 120)),
@@ -116,7 +116,11 @@ test "rows that are off the timeline are neighbours, and are still unexpected" {
     (15, (12, 120), (20, 150)),
   ]
   expect given(rows, [14]) == [(14, (12, 120), (20, 150))]
-  expect fill(rows, [10, 11, 14, 15], :previous, carry).unexpected == prices(rows)
+
+  completed = fill(rows, [10, 11, 14, 15], :previous, carry)
+  expect fillers(completed) == [(10, 90), (11, 90), (14, 120), (15, 120)]
+  expect completed.off_timeline == prices(rows)
+  expect completed.unexpected.is_empty()
 }
 
 test "of rows at one time, the previous is the last that came in, and the next is the first" {
@@ -198,6 +202,7 @@ test "an excluded row is passed over, on the timeline or off it" {
   expect fillers(completed) == [(2, 100), (4, 100), (5, 100)]
   expect completed.open_gaps.is_empty()
   expect completed.unexpected == prices([(3, 999)])
+  expect completed.off_timeline.is_empty()
 }
 
 fn carried_if(rows: [(Int, Int)], is_near: fn(Int, Int) -> Bool) -> Prices {

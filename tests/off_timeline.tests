@@ -1,0 +1,131 @@
+// Which list a row comes back in, if it isn't an entry. Rows are written as (day, price).
+
+import complete {
+  Lifetime, PartlyCompleted, Span, TooManyRows, cross, fill_from_neighbours, fill_gaps, listed,
+  timeline,
+}
+
+data Price { shop: Text, day: Int, pence: Int }
+type Prices = PartlyCompleted<Price, (Text, Int)>
+
+const just_bath: List<Text> = ["Bath"]
+
+fn at(shop: Str, rows: [(Int, Int)]) -> List<Price> {
+  rows.map(((day, pence)) => Price { shop, day, pence })
+}
+
+fn bath(rows: [(Int, Int)]) -> List<Price> { at("Bath", rows) }
+fn key(row: Price) -> (Text, Int) { (row.shop, row.day) }
+
+fn carry(gap: (Text, Int), previous: Price?, _next: Price?) -> Price {
+  Price { ..(previous else panic("the filler needs this row")), day: gap.1 }
+}
+
+fn fillers(completed: Prices) -> List<Price> {
+  completed.entries.filter(entry => entry.is_filler).map(entry => entry.row)
+}
+
+// Carries Bath's prices forward.
+fn report(
+  rows: [Price],
+  days: [Int],
+  open: Lifetime<Int> = Lifetime.always(),
+  excluded: Int? = none,
+) -> Prices {
+  fill_from_neighbours(
+    rows,
+    cross(just_bath, timeline(days), active: _ => open),
+    limit: 99,
+    key,
+    needs: :previous,
+    filler: carry,
+    exclude: ((_, day)) => excluded == day,
+  )
+}
+
+test "an earlier price isn't unexpected, and still counts toward the limit" {
+  shops: List<Text> = ["Bath", "York"]
+  grid = cross(shops, timeline([10, 11, 12]))
+  rows = bath([(3, 100)]) + at("York", [(11, 90)]) + bath([(12, 130)])
+  completed = fill_from_neighbours(rows, grid, limit: 7, key, needs: :previous, filler: carry)
+  expect completed.entries.map(entry => entry.row)
+    == bath([(10, 100), (11, 100), (12, 130)]) + at("York", [(11, 90), (12, 90)])
+  expect completed.entries.map(entry => entry.is_filler) == [true, true, false, false, true]
+  expect completed.open_gaps == [("York", 10)]
+  expect completed.off_timeline == bath([(3, 100)])
+  expect completed.unexpected.is_empty()
+
+  expect fill_from_neighbours(rows, grid, limit: 6, key, needs: :previous, filler: (_, _, _) => {
+    panic("a refused call makes no filler")
+  }) fails TooManyRows { limit: 6 }
+}
+
+test "a row on the timeline is unexpected if it's inactive, unlisted or excluded" {
+  rows = bath([(14, 140), (3, 100)]) + at("Bth", [(11, 110)]) + bath([(12, 999)])
+  completed = report(rows, [10, 11, 12, 13, 14], Lifetime.until(13), excluded: 12)
+  expect fillers(completed) == bath([(10, 100), (11, 100), (13, 100)])
+  expect completed.open_gaps.is_empty()
+  expect completed.off_timeline == bath([(3, 100)])
+  expect completed.unexpected == [rows[0], rows[2], rows[3]]
+}
+
+test "a mistake that's also off the timeline comes back once, as unexpected" {
+  rows = bath([(14, 140), (3, 100)]) + at("Bth", [(11, 110)]) + bath([(12, 999), (3, 100)])
+  completed =
+    report(rows, each([10].list(), [20].list(), List<Int>()), Lifetime.until(13), excluded: 12)
+  expect completed.off_timeline == bath([(3, 100), (3, 100)])
+  expect completed.unexpected == [rows[0], rows[2], rows[3]]
+}
+
+test "a row from before a closure is off the timeline, though it's no neighbour" {
+  open = Lifetime<Int>.during([Span { first: 1, last: 3 }, Span { first: 6, last: 9 }])
+  completed = report(bath([(2, 100), (8, 130)]), [7, 8, 9], open)
+  expect completed.entries.map(entry => entry.row) == bath([(8, 130), (9, 130)])
+  expect fillers(completed) == bath([(9, 130)])
+  expect completed.open_gaps == [("Bath", 7)]
+  expect completed.off_timeline == bath([(2, 100)])
+  expect completed.unexpected.is_empty()
+}
+
+test "the history of a shop that closed before the report isn't unexpected" {
+  completed = report(bath([(4, 110), (3, 100)]), [7, 8, 9], Lifetime.until(3))
+  expect completed.off_timeline == bath([(3, 100)])
+  expect completed.unexpected == bath([(4, 110)])
+}
+
+test "if the timeline has no times, every time is off it" {
+  rows = bath([(2, 100), (1, 90)])
+  expect report(rows, [])
+    == Prices { entries: [], unexpected: [], off_timeline: rows, open_gaps: [] }
+}
+
+test "with no timeline, no row is off it" {
+  products: List<Text> = ["tea"]
+  rows: List<(Text, Text)> = [("Bath", "tea"), ("Bath", "jam")]
+  completed = fill_from_neighbours(
+    rows,
+    cross(just_bath, listed(products)),
+    limit: 99,
+    key: row => row,
+    needs: :previous,
+    filler: (gap, _, _) => gap,
+  )
+
+  expect completed.entries.map(entry => entry.row) == [rows[0]]
+  expect completed.unexpected == [rows[1]]
+  expect completed.off_timeline.is_empty()
+}
+
+test "fill_gaps returns a row that's off the timeline as unexpected" {
+  completed = fill_gaps(
+    bath([(3, 100)]),
+    cross(just_bath, timeline([10, 11])),
+    limit: 99,
+    key,
+    filler: ((shop, day)) => Price { shop, day, pence: 0 },
+  )
+
+  expect completed.entries.map(entry => entry.row) == bath([(10, 0), (11, 0)])
+  expect completed.entries.all(entry => entry.is_filler)
+  expect completed.unexpected == bath([(3, 100)])
+}
