@@ -241,7 +241,14 @@ fn place_within_limit<Row: Copy + Owned, G: Grid>(
     expected.has(key(row)) == is_expected(grid, key(row), exclude)
   }
 
-  Placement { groups, is_placed } = place_rows(rows, expected, key)
+  // Most of a history is from before the timeline, and that's much quicker to see than to look up.
+  listed_times = Span { first: grid.times().first(), last: grid.times().last() }
+  Placement { groups, is_placed } = place_rows(
+    rows,
+    expected,
+    key,
+    may_be_expected: combination => listed_times.has(G.time(combination)),
+  )
   prove identical(unplaced, rows.filter(row => not groups.keys().has(key(row))))
   prove gap_count(groups) == gaps_among(groups.keys(), rows, key).size by {
     empty_groups_are_gaps(groups.keys(), groups.values(), rows, key)

@@ -15,10 +15,12 @@ fn place_rows<Row: Copy, K: Key + Copy>(
   rows: [Row],
   take expected: List<K>,
   key: fn(Row) -> K,
+  may_be_expected: fn(K) -> Bool,
 ) -> Placement<K, Row> {
   spec unplaced = rows.filter(row => not (old expected).has(key(row)))
 
   proved require expected.all_distinct(combination => combination)
+  proved require every combination in expected { may_be_expected(combination) }
   claim result.groups.keys() == old expected
   claim every combination, group in result.groups {
     identical(group, rows.filter(row => key(row) == combination))
@@ -54,7 +56,8 @@ fn place_rows<Row: Copy, K: Key + Copy>(
         == rows[..at].count_of(other)
     }
 
-    if edit groups.get(key(row)) is some(group) {
+    combination = key(row)
+    if may_be_expected(combination) and edit groups.get(combination) is some(group) {
       group.push(row)
       is_placed.push(true)
     } else {

@@ -256,6 +256,10 @@ fn Lifetime.meeting(self, span: Span<T>) -> [Span<T>] {
   later[..later.partition_point(stretch => not span.is_before(stretch))]
 }
 
+fn Span.has<T: Ordered>(self, time: T) -> Bool {
+  not (@first is some(first) and time < first) and not (@last is some(last) and last < time)
+}
+
 // It's over before the other starts.
 fn Span.is_before<T: Ordered>(self, other: Span<T>) -> Bool {
   @last is some(last) and other.first is some(first) and last < first
