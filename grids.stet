@@ -39,6 +39,7 @@ trait Grid {
   // Whether each of the combination's keys is active from its time to the other, earlier or later,
   // with no break. Neither time need be on the timeline. With no timeline, it's false.
   spec joins(self, key: Self.Key, other: Self.Time) -> Bool
+    claim if result and @times().has(Self.time(key)) { @has(key) }
 
   stays_active(self, key: Self.Key, other: Self.Time) -> Bool
     claim result == @joins(key, other)
@@ -190,6 +191,14 @@ pub type Cross<V: Key + Copy + Owned, Rest: Grid> {
   rest: Rest,
 }
   claim @roster.members.all_distinct(member => member.value)
+  // The roster has each value at all the listed times of its lifetime.
+  claim every value, index in @lifetime_index {
+    every position, time in @rest.times() {
+      if @lifetimes.keys().get(index) is some(lifetime) and lifetime.covers(time) {
+        any member in @roster.members { member.value == value and member.active.has(position) }
+      }
+    }
+  }
 
 // Expects each of the values with each combination of `rest`, in the order that they're listed. A
 // repeat adds nothing. A combination has the shape of the calls that made its grid, so one of

@@ -250,6 +250,9 @@ fn survey<Row: Copy, G: Grid>(
     rows.filter(row => is_only_off_timeline(grid, key(row), exclude)),
   )
 
+  claim result.unexpected.size + result.off_timeline.size
+    == rows.filter(row => not is_expected(grid, key(row), exclude)).size
+
   var history = Map<G.Series, List<Stamp<G.Time>>>()
   var unexpected = List<Row>(), off_timeline = List<Row>()
   for at, row in rows {
@@ -262,6 +265,9 @@ fn survey<Row: Copy, G: Grid>(
       off_timeline,
       rows[..at].filter(done => is_only_off_timeline(grid, key(done), exclude)),
     )
+
+    invariant unexpected.size + off_timeline.size
+      == rows[..at].filter(done => not is_expected(grid, key(done), exclude)).size
 
     combination = key(row)
     time = G.time(combination)

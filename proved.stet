@@ -4,8 +4,8 @@
 
 import ./complete {
   Completed, Cross, Lifetime, Needs, PartlyCompleted, Side, Timeline, TooManyRows, are_neighbours,
-  cross, fill_from_neighbours, fill_gaps, is_expected, is_listed_before, is_nearest, listed,
-  observed, reaches, timeline,
+  cross, fill_from_neighbours, fill_gaps, is_expected, is_listed_before, is_nearest,
+  is_only_off_timeline, listed, observed, reaches, timeline,
 }
 
 pub data Sale { shop: Text, product: Int, day: Int, units: Int }
@@ -464,10 +464,110 @@ pub fn complete_prices(
   completed
 }
 
+// Its shop and product are listed and were active that day.
+pub spec fn Market.is_active(self, combination: ProductDay) -> Bool {
+  opaque
+  (shop, (product, day)) = combination
+  @shops.get(shop) is some(open)
+    and open.covers(day)
+    and @products.get(product) is some(stocked)
+    and stocked.covers(day)
+}
+
+pub spec fn Market.allows(self, combination: ProductDay) -> Bool {
+  @is_active(combination) and not @impossible.has(combination)
+}
+
+// Which list each price comes back in, from the caller's own lists to the result.
+pub fn report_prices(
+  prices: [Price],
+  market: Market,
+  days: [Int],
+  needs: Needs,
+  limit: Int,
+) -> PartlyCompleted<Price, ProductDay> {
+  // No mistake is hidden in the history, whatever its day, and no sound price is taken for one.
+  claim if succeeds {
+    identical(result.unexpected, prices.filter(price => not market.allows(price.combination())))
+  }
+
+  claim if succeeds {
+    identical(
+      result.off_timeline,
+      prices.filter(price => market.allows(price.combination()) and not days.has(price.day)),
+    )
+  }
+
+  // No price of the report's own days is put away as history.
+  claim if succeeds {
+    every price in result.off_timeline { not days.has(price.day) }
+  }
+
+  // A caller who adds up the three lists neither misses a price nor counts it twice.
+  claim if succeeds {
+    every price: Price {
+      result.entries.count(entry => not entry.is_filler and identical(entry.row, price))
+          + result.unexpected.count_of(price)
+          + result.off_timeline.count_of(price)
+        == prices.count_of(price)
+    }
+  }
+
+  claim succeeds or fails TooManyRows(_)
+
+  grid = market.grid(days)
+  prove every wanted: ProductDay {
+    is_expected(grid, wanted, key => market.impossible.has(key))
+      == (market.allows(wanted) and days.has(wanted.1.1))
+  }
+
+  prove every wanted: ProductDay {
+    is_only_off_timeline(grid, wanted, key => market.impossible.has(key))
+      == (market.allows(wanted) and not days.has(wanted.1.1))
+  }
+
+  fill_from_neighbours(
+    prices,
+    grid,
+    limit,
+    key: price => price.combination(),
+    needs,
+    filler: ((shop, (product, day)), _, _) => Price { shop, product, day, pence: 0 },
+    exclude: key => market.impossible.has(key),
+  )
+}
+
+// With no timeline, no row is off it, and one that wasn't listed is still unexpected.
+pub fn report_pairs(
+  rows: [(Int, Int)],
+  firsts: [Int],
+  seconds: [Int],
+  needs: Needs,
+  limit: Int,
+) -> PartlyCompleted<(Int, Int), (Int, Int)> {
+  claim if succeeds { result.off_timeline.is_empty() }
+  claim if succeeds {
+    result.unexpected == rows.filter(row => not (firsts.has(row.0) and seconds.has(row.1)))
+  }
+
+  claim succeeds or fails TooManyRows(_)
+
+  grid = cross(firsts, listed(seconds))
+  fill_from_neighbours(rows, grid, limit, key: row => row, needs, filler: (gap, _, _) => gap)
+}
+
 type PriceGrid = Cross<Text, Cross<Int, Timeline<Int>>>
 
 fn Market.grid(self, days: [Int]) -> PriceGrid {
   claim @agrees_with(result)
+  claim every wanted: ProductDay {
+    is_expected(result, wanted, _ => false) == (@is_active(wanted) and days.has(wanted.1.1))
+  }
+
+  claim every wanted: ProductDay {
+    is_only_off_timeline(result, wanted, _ => false)
+      == (@is_active(wanted) and not days.has(wanted.1.1))
+  }
 
   by_product = cross(
     @products.keys(),
@@ -485,6 +585,18 @@ fn Market.grid(self, days: [Int]) -> PriceGrid {
     prove is_expected(inner, gap.1, _ => false)
     prove reaches(inner, gap.1, day) == @products[gap.1.0].joins(gap.1.1, day)
   }
+
+  prove every tail: (Int, Int) {
+    is_expected(inner, tail, _ => false)
+      == (@products.get(tail.0) is some(stocked) and stocked.covers(tail.1) and days.has(tail.1))
+  }
+
+  prove every tail: (Int, Int) {
+    reaches(inner, tail, tail.1)
+      == (@products.get(tail.0) is some(stocked) and stocked.covers(tail.1))
+  }
+
+  prove every wanted: ProductDay { reaches(grid, wanted, wanted.1.1) == @is_active(wanted) }
 
   grid
 }
