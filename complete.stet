@@ -142,6 +142,7 @@ pub fn fill_gaps<Row: Copy + Owned, G: Grid, E>(
   }
 
   Placement { groups, is_placed } = place_within_limit(rows, grid, limit, key, exclude)
+  Filled { entries, .. } = fill_groups(groups, key, gap => some(filler(gap)))
   var unexpected = List<Row>()
   for at, row in rows {
     invariant identical(
@@ -152,7 +153,6 @@ pub fn fill_gaps<Row: Copy + Owned, G: Grid, E>(
     if is_placed.get(at) == false { unexpected.push(row) }
   }
 
-  Filled { entries, .. } = fill_groups(groups, key, gap => some(filler(gap)))
   Completed { entries, unexpected }
 }
 

@@ -461,6 +461,15 @@ pub fn complete_prices(
     }
   }
 
+  // Without this, the claim about open gaps takes a long search.
+  prove every gap in completed.open_gaps {
+    any previous: Price? {
+      any next: Price? {
+        market.is_given_by(grid, previous, next, prices, gap) and needs.lacks(previous, next)
+      }
+    }
+  }
+
   completed
 }
 
