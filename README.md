@@ -59,7 +59,7 @@ It fails with `TooManyRows` if the two together would have more than `limit` row
 
 Time and memory depend on your rows, your lists of values, the spans of their lifetimes and the limit, and not on the size of the full product. Completing 730,000 sales to 3.6 million rows took under 2 seconds and 1 GB. Combinations whose lifetimes don't meet are skipped without being tried. The limit doesn't bound two costs:
 - **`exclude` is asked about each active combination.** If only a few pairs of a huge product can exist, list those pairs as one nested key.
-- **Each value has its own copy of its spans.** Giving 100,000 products the same 520 working weeks took 1 GB, and 2 GB when they took turns between two calendars. If a calendar holds for every value, leave the closed times out of the timeline instead. That makes no break, so a neighbour is then carried over those times.
+- **Each value has its own copy of its spans that meet the timeline,** and the grid also keeps each different lifetime whole. Giving 100,000 products the same 520 working weeks took 1 GB with all of their days listed, and 14 MB with one month's. With 50 spans each and no two alike, a month took 115 MB. If a calendar holds for every value, leave the closed times out of the timeline instead. That makes no break, so a neighbour is then carried over those times.
 
 ## Filling a gap from its neighbours
 A missing sale is a zero, but a missing price is the last known one. `fill_from_neighbours` takes the same grids, and also gives your filler the gap's previous row and its next.
@@ -123,15 +123,16 @@ Whether or not it returns:
 - `filler` is never asked for anything but a gap.
 - Nothing in the package can panic, unless memory runs out or one of your functions panics. `stet add` still counts "1 call of `panic`". The source has none, and Stet counts one for a trait whose member takes a function, as the grids' does. To have this proved for your own types, put `must not panic` in your program.
 
-Those hold for `fill_from_neighbours` too, except that a gap may be left open, and the count of `filler`'s calls is only tested. Open gaps count toward the limit. These are also proved of that call:
+Those hold for `fill_from_neighbours` too, except that a gap may be left open, a row that wasn't expected may be in `off_timeline`, and the count of `filler`'s calls is only tested. Those gaps and rows count toward the limit. These are also proved of that call:
 - Every expected combination has exactly one of these: its real rows, one filler, or one place in `open_gaps`, which is in the order of your keys and has nothing else.
+- `unexpected` has just the rows that have an unlisted value, are outside a lifetime or are excluded, and `off_timeline` has just the others whose times aren't listed. Both are in the order that the rows came in. A row whose time is on the timeline is never in `off_timeline`, and with no timeline no row is.
 - `filler` is given just the neighbours that are described above. They're your own rows, unchanged, never from another series or across a break, and the same whatever other times the timeline lists.
 - `filler` always has what it needs, and a gap is only left open if it lacks that.
 
 A lifetime covers just the times that you gave it, and has a break just where a span ends and no other carries on. An `overlap` has the breaks of both. `between` and `during` fail exactly when a span is backward, and `during` names the first such span.
 
 ### Where the proofs stop
-- They're checked for the types and functions in proved.stet, the demo and the two programs in test/, which have grids of two and three keys. proved.stet states the rules from a caller's own lists to the result, for three grids: shops by products by days, shops nested in regions by days, and pairs with no timeline. For neighbours it does that for the first of those, so neighbours with nested keys, or with no timeline, are only tested from end to end.
+- They're checked for the types and functions in proved.stet, the demo and the two programs in test/, which have grids of two and three keys. proved.stet states the rules from a caller's own lists to the result, for three grids: shops by products by days, shops nested in regions by days, and pairs with no timeline. For neighbours it does that for the first of those, so neighbours with nested keys, or with no timeline, are only tested from end to end. For `off_timeline` it does that for the first and the last.
 - The proof about nested keys works out its overlaps first, and has `active` look them up. Calling `overlap` inside `active` is only tested.
 - They suppose that your functions give the same answer each time that they're asked, and that `filler` doesn't itself fail with `TooManyRows` or `WrongFiller`.
 
