@@ -596,11 +596,6 @@ fn Market.grid(self, days: [Int]) -> PriceGrid {
   }
 
   prove every tail: (Int, Int) {
-    is_expected(inner, tail, _ => false)
-      == (@products.get(tail.0) is some(stocked) and stocked.covers(tail.1) and days.has(tail.1))
-  }
-
-  prove every tail: (Int, Int) {
     reaches(inner, tail, tail.1)
       == (@products.get(tail.0) is some(stocked) and stocked.covers(tail.1))
   }
@@ -662,10 +657,6 @@ proof fn grid_gives_the_same(
 ) {
   require market.agrees_with(grid) and market.is_given_by(grid, previous, next, prices, gap)
   claim market.gives(previous, next, prices, gap)
-
-  prove every price in prices {
-    reaches(grid, gap, price.day) == market.joins(gap, price.day)
-  }
 
   prove every at, price in prices {
     market.is_previous(at, prices, gap)

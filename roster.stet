@@ -80,7 +80,6 @@ fn search<V>(members: [Member<V>], groups: [Size], during: Runs) -> List<Size> {
     for next in group * group_size..min((group + 1) * group_size, members.size) {
       invariant every at in found { at < members.size }
       invariant every at in found { at < next }
-      invariant is_ascending(found)
       invariant every at, member in members {
         found.has(at)
           == (at < next

@@ -86,6 +86,7 @@ internal fn Runs.intersection(self, other: Runs) -> Runs {
       every later in few.list[at..] { done.to <= later.from }
     }
 
+    // The list has just the shared positions of the runs that are done.
     invariant every position: Int {
       covers(list, position) == (covers(few.list[..at], position) and many.has(position))
     }
