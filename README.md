@@ -111,28 +111,36 @@ This carries Bath's 100 forward to days 10 and 11, and York's 90 to day 12. York
 A far neighbour takes no longer to find than a near one. Carrying one price over a million days took about a quarter of a second.
 
 ## What's proved
-When `fill_gaps` returns:
+These hold within the limits under "Where the proofs stop".
+
+When either call returns:
 - Every original row comes back unchanged and unmarked, exactly as often as it went in. Every other row is marked as a filler, and is just what your `filler` made.
-- No filler is for an excluded combination, outside a lifetime, or beside a real row. Every expected combination has its real rows or else one filler, and `unexpected` has just the rows that weren't expected.
-- Nested keys that you take from `observed` are never paired in a new way. If their lifetimes are joined by `overlap`, each pairing has just the times when both are active.
+- No filler is for an excluded combination, outside a lifetime, or for a combination that has a real row.
+- Every expected combination has exactly one of these: its real rows, one filler, or (only in `fill_from_neighbours`) one place in `open_gaps`.
 - The entries are in the order of your keys, and rows that share a combination are in the order that they came in.
-- The output is within the limit, and `filler` was called once for each filler in it.
+- All the lists together are within the limit.
 
 Whether or not it returns:
-- It refuses for the limit only if the output really would be over it, and then it hasn't called `filler`.
-- `filler` is never asked for anything but a gap.
-- Nothing in the package can panic, unless memory runs out or one of your functions panics. `stet add` still counts "1 call of `panic`". The source has none, and Stet counts one for a trait whose member takes a function, as the grids' does. To have this proved for your own types, put `must not panic` in your program.
+- It refuses for the limit only if the output really would be over it.
+- Nothing in the package can panic, unless memory runs out or one of your functions panics. To have this proved for your own types, put `must not panic` in your program. `stet add` reports "1 call of `panic`", but the source has none: Stet counts one for the way that grids take a function.
 
-Those hold for `fill_from_neighbours` too, except that a gap may be left open, a row that wasn't expected may be in `off_timeline`, and the count of `filler`'s calls is only tested. Those gaps and rows count toward the limit. These are also proved of that call:
-- Every expected combination has exactly one of these: its real rows, one filler, or one place in `open_gaps`, which is in the order of your keys and has nothing else.
-- `unexpected` has just the rows that have an unlisted value, are outside a lifetime or are excluded, and `off_timeline` has just the others whose times aren't listed. Both are in the order that the rows came in. A row whose time is on the timeline is never in `off_timeline`, and with no timeline no row is.
-- `filler` is given just the neighbours that are described above. They're your own rows, unchanged, never from another series or across a break, and the same whatever other times the timeline lists.
-- `filler` always has what it needs, and a gap is only left open if it lacks that.
+Of `fill_gaps` alone:
+- `unexpected` has just the rows that weren't expected, in the order that they came in.
+- `filler` is only ever called for a gap, and not at all if the call refuses for the limit. If the call returns, `filler` was called once for each filler.
+- Nested keys that you take from `observed` are never paired in a new way. If their lifetimes are joined by `overlap`, each pairing has just the times when both are active.
 
-A lifetime covers just the times that you gave it, and has a break just where a span ends and no other carries on. An `overlap` has the breaks of both. `between` and `during` fail exactly when a span is backward, and `during` names the first such span.
+Of `fill_from_neighbours` alone, when it returns:
+- `unexpected` has just the rows that have an unlisted value, are outside a lifetime or are excluded. `off_timeline` has just the other rows whose times aren't listed, so with no timeline it's empty. Both are in the order that the rows came in.
+- Each filler was made from just the neighbours that are described above, and had those that `needs` names. They're your own rows, unchanged, never from another series or across a break, and the same whatever other times the timeline lists.
+- `open_gaps` has just the gaps that lack a neighbour that `needs` names, in the order of your keys.
+
+Of lifetimes:
+- A lifetime covers just the times that you gave it, and has a break just where a span ends and no other carries on. An `overlap` has the breaks of both.
+- `between` and `during` fail exactly when a span is backward, and `during` names the first such span.
 
 ### Where the proofs stop
-- They're checked for the types and functions in proved.stet, the demo and the two programs in test/, which have grids of two and three keys. proved.stet states the rules from a caller's own lists to the result, for three grids: shops by products by days, shops nested in regions by days, and pairs with no timeline. For neighbours it does that for the first of those, so neighbours with nested keys, or with no timeline, are only tested from end to end. For `off_timeline` it does that for the first and the last.
+- **They cover certain grids, and not every type or shape.** For `fill_gaps` those are shops by products by days, shops nested in regions by days, and pairs with no timeline. For `fill_from_neighbours` they're shops by products by days, and pairs with no timeline, where the neighbours aren't covered. proved.stet has these grids. The demo and the two programs in test/ are covered too.
+- **For `fill_from_neighbours` they cover what it returns, and not when it calls `filler`.** That matters if your `filler` does more than make a row, such as using up an id. Those calls are only tested.
 - The proof about nested keys works out its overlaps first, and has `active` look them up. Calling `overlap` inside `active` is only tested.
 - They suppose that your functions give the same answer each time that they're asked, and that `filler` doesn't itself fail with `TooManyRows` or `WrongFiller`.
 
@@ -140,8 +148,9 @@ A lifetime covers just the times that you gave it, and has a break just where a 
 That your `filler` made a row with the right key is checked on every call.
 
 ## What's only tested
-- Other types and shapes of grid. tests/model.tests compares the whole package with a slow model, on generated sales.
-- That `filler` is called in order, and by `fill_from_neighbours` once for each filler, and that its failure, or that of `active`, reaches you as it is.
+- Other types and shapes of grid, including `fill_from_neighbours` with nested keys. tests/model.tests compares the whole package with a slow model, on generated sales.
+- That `fill_from_neighbours` calls `filler` once for each filler and for nothing else, and not at all if it refuses for the limit.
+- That both calls ask for their fillers in order, and that a failure of `filler` or `active` reaches you as it is.
 - That `active` is asked once for each value, and `exclude` once for each active combination. `fill_from_neighbours` asks it about rows too, but never about a value that's inactive or wasn't listed.
 - Its speed, and how much it lists: a vast grid is refused soon after the limit, one in which few lifetimes meet is completed quickly, test/large.stet completes a year of sales, and test/far.stet fills a million gaps from far neighbours. Memory was only measured by hand.
 - The two examples above, which test/as_a_user.sh runs from a program that adds the package.
