@@ -1,7 +1,7 @@
 # Notes
 
 ## Open questions about the spec
-- **Which list gets a row that's off the timeline, and also has an unlisted value, is outside a lifetime or is excluded?** The ticket that added `off_timeline` gives each such row to both lists, but rule 1 says that a row comes back exactly once. Rule 1 is kept, and the row is only in `unexpected`, since that's the list that's read for mistakes: a misspelt shop in last March's prices would be lost in the history. The other choice is to put it only in `off_timeline`, and a grid then needn't keep the spans that miss its timeline.
+None.
 
 ## Rules that must always hold
 These hold for both `fill_gaps` and `fill_from_neighbours`.
@@ -13,6 +13,7 @@ These hold for both `fill_gaps` and `fill_from_neighbours`.
 6. The rows come back in the order of their keys, and those that share a combination in the order that they came in.
 7. No input makes the package panic.
 8. A filler that takes neighbours is given just those described below: my own rows, unchanged, never from another series or across a break, and the same whatever other times the timeline lists.
+9. A row that's off the timeline, and also has an unlisted value, is outside a lifetime or is excluded, is only unexpected.
 
 ## Other rules
 - The limit counts every original row, even one that's unexpected or off the timeline, every filler and every open gap. Exactly the limit is allowed, and a negative limit refuses every call.

@@ -77,6 +77,29 @@ test "a mistake that's also off the timeline comes back once, as unexpected" {
   expect completed.unexpected == [rows[0], rows[2], rows[3]]
 }
 
+test "old rows that are misspelt, too late or excluded are only unexpected, and count once" {
+  shops: List<Text> = ["Bath", "York"]
+  grid = cross(shops, timeline([10]), active: shop => {
+    if shop == "York" { Lifetime.until(5) } else { Lifetime.always() }
+  })
+
+  rows = bath([(2, 100)]) + at("Bth", [(2, 90)]) + at("York", [(7, 80), (4, 70)]) + bath([(3, 999)])
+  completed = fill_from_neighbours(
+    rows,
+    grid,
+    limit: 6,
+    key,
+    needs: :previous,
+    filler: carry,
+    exclude: ((_, day)) => day == 3,
+  )
+
+  expect completed.entries.size == 1 and fillers(completed) == bath([(10, 100)])
+  expect completed.open_gaps.is_empty()
+  expect completed.off_timeline == [rows[0], rows[3]]
+  expect completed.unexpected == [rows[1], rows[2], rows[4]]
+}
+
 test "a row from before a closure is off the timeline, though it's no neighbour" {
   open = Lifetime<Int>.during([Span { first: 1, last: 3 }, Span { first: 6, last: 9 }])
   completed = report(bath([(2, 100), (8, 130)]), [7, 8, 9], open)
