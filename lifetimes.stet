@@ -168,7 +168,7 @@ fn merged<T: Ordered + Copy + Owned>(spans: [Span<T>]) -> List<Span<T>> {
 }
 
 // Active only while both are, and broken wherever either is. This suits nested keys that each have
-// a lifetime of their own.
+// a lifetime of their own. Its time follows the one that has fewer spans, whichever comes first.
 pub fn Lifetime.overlap(self, other: Lifetime<T>) -> Lifetime<T> {
   claim every time: T {
     result.covers(time) == (@covers(time) and other.covers(time))
@@ -178,20 +178,22 @@ pub fn Lifetime.overlap(self, other: Lifetime<T>) -> Lifetime<T> {
     every b: T { result.joins(a, b) == (@joins(a, b) and other.joins(a, b)) }
   }
 
+  few = if @stretches.size <= other.stretches.size { self } else { other }
+  many = if @stretches.size <= other.stretches.size { other } else { self }
   var stretches = List<Span<T>>()
-  for at, own in @stretches {
+  for at, own in few.stretches {
     invariant are_apart(stretches)
     invariant every done in stretches {
-      every later in @stretches[at..] { done.is_before(later) }
+      every later in few.stretches[at..] { done.is_before(later) }
     }
 
     invariant every a: T {
       every b: T {
-        any_joins(stretches, a, b) == (any_joins(@stretches[..at], a, b) and other.joins(a, b))
+        any_joins(stretches, a, b) == (any_joins(few.stretches[..at], a, b) and many.joins(a, b))
       }
     }
 
-    stretches.append(other.meeting(own).map(found => own.intersection(found)))
+    stretches.append(many.meeting(own).map(found => own.intersection(found)))
   }
 
   Lifetime { stretches }
