@@ -96,3 +96,36 @@ test "the time follows the output, whichever key has a lifetime of many spans" {
     expect a + b + c == day and time == 2 * day
   }
 }
+
+fn just_at(times: [Int]) -> Lifetime<Int> {
+  Lifetime.during(times.map(time => Span<Int> { first: time, last: time }))
+}
+
+test "staff aren't compared with the sites that are open only at their other hours" {
+  hours = 2_000_000
+  scattered = numbers(100)
+  sites = cross(numbers(12_000), timeline(numbers(hours)), active: site => {
+    just_at(scattered.map(k => (3571 * site + 997 * k) % hours))
+  })
+
+  grid = cross(numbers(12_000), sites, active: person => {
+    just_at(scattered.map(k => (7919 * person + 1009 * k) % hours))
+  })
+
+  completed = fill_gaps([], grid, limit: hours, key: row => row, filler: key => key)
+  expect completed.entries.size == 720_137
+}
+
+test "Monday's shops aren't compared with each week of Saturday's products" {
+  weeks = numbers(2000)
+  last_monday = 7 * 1999
+  products = cross(numbers(2000), timeline(numbers(7 * 2000)), active: product => {
+    if product == 0 { return Lifetime.always() }
+    saturdays = weeks.map(week => 7 * week + 5)
+    just_at(if product % 16 == 0 { saturdays + [last_monday] } else { saturdays })
+  })
+
+  grid = cross(numbers(200), products, active: _ => just_at(weeks.map(week => 7 * week)))
+  completed = fill_gaps([], grid, limit: 500_000, key: row => row, filler: key => key)
+  expect completed.entries.size == 200 * (2000 + 124)
+}
