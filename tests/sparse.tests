@@ -1,7 +1,7 @@
 // Vast grids in which few lifetimes meet. Trying the combinations that aren't active would make
 // each of these tests run out of time. Here a row is just its combination.
 
-import complete { Lifetime, Span, cross, fill_gaps, timeline }
+import complete { Lifetime, Span, TooManyRows, cross, fill_gaps, timeline }
 
 fn numbers(count: Int) -> List<Int> { List.filled_by(count, n => n) }
 
@@ -128,4 +128,53 @@ test "Monday's shops aren't compared with each week of Saturday's products" {
   grid = cross(numbers(200), products, active: _ => just_at(weeks.map(week => 7 * week)))
   completed = fill_gaps([], grid, limit: 500_000, key: row => row, filler: key => key)
   expect completed.entries.size == 200 * (2000 + 124)
+}
+
+const rounds = 1000
+const round_size = 64
+
+// One time in each round. Those on side 0 are even and those on side 1 are odd, so the sides never
+// meet. With no spread every value has the same times, and with one they're scattered.
+fn times_on(side: Int, value: Int, spread: Int) -> List<Int> {
+  numbers(rounds).map(round => {
+    round * round_size + 2 * (value * spread * (round + 1) % prime % (round_size / 2)) + side
+  })
+}
+
+// One product is always active, so none of a shop's times can be set aside at the start. Of the
+// others, only the rare ones meet a shop, and only once.
+test "the time follows the output, however many spans the values have that don't meet" {
+  (spread, meeting) = each((0, 0), (0, rounds * round_size), (7919, rounds / 2 * round_size))
+  stride = each(1, 37)
+  products = numbers(1000).map(n => n * stride % 1000)
+  all_times = timeline(numbers(rounds * round_size + 1))
+  by_product = cross(products, all_times, active: product => {
+    if product == 0 { return Lifetime.always() }
+    own = times_on(1, product, spread)
+    just_at(if product % 16 == 0 { own + [meeting] } else { own })
+  })
+
+  shop_times = numbers(400).map(shop => Set.of(times_on(0, shop, spread) + [meeting]))
+  grid =
+    cross(numbers(400), cross([0], by_product), active: shop => just_at(shop_times[shop].keys()))
+
+  var wanted = List<(Int, (Int, (Int, Int)))>()
+  for shop, times in shop_times {
+    for time in times.keys().sorted() { wanted.push((shop, (0, (0, time)))) }
+    for product in products {
+      if product != 0 and product % 16 == 0 { wanted.push((shop, (0, (product, meeting)))) }
+    }
+  }
+
+  completed = fill_gaps([], grid, limit: wanted.size, key: row => row, filler: key => key)
+  expect completed.entries.map(entry => entry.row) == wanted
+}
+
+test "a refusal doesn't wait for each product to be compared with each of a shop's spans" {
+  count = 100_000
+  products = cross(numbers(count), timeline(numbers(2 * count)), active: n => Lifetime.since(n))
+  grid = cross([0], products, active: _ => just_at(numbers(count).map(day => 2 * day)))
+  expect fill_gaps([], grid, limit: 10, key: row => row, filler: key => key) fails TooManyRows {
+    limit: 10,
+  }
 }
