@@ -7,7 +7,7 @@ pub module
 
 must not panic
 
-import ./roster { Member, Roster }
+import ./roster { Roster }
 import ./runs { Run, Runs, are_tidy }
 
 part grids, groups, lifetimes, neighbours

@@ -182,22 +182,29 @@ pub Listed<V> is Grid {
 
 // A grid of one more key than the grid `Rest`. It holds only the values, and not their product.
 pub type Cross<V: Key + Copy + Owned, Rest: Grid> {
-  roster: Roster<V>,
-
-  // The roster's positions don't show a break between two times, or what's off the timeline. Values
-  // often have the same calendar, so each lifetime is kept once, and found by its position.
-  lifetimes: Map<Lifetime<Rest.Time>, ()>,
+  // The values, in their order, each with the position of its lifetime.
   lifetime_index: Map<V, Size>,
+
+  // Values often have the same calendar, so each lifetime is kept once.
+  lifetimes: Map<Lifetime<Rest.Time>, ()>,
+
+  // Its positions don't show a break between two times, or what's off the timeline.
+  roster: Roster,
   rest: Rest,
 }
-  claim @roster.members.all_distinct(member => member.value)
-  // The roster has each value at all the listed times of its lifetime.
-  claim every value, index in @lifetime_index {
-    every position, time in @rest.times() {
-      if @lifetimes.keys().get(index) is some(lifetime) and lifetime.covers(time) {
-        any member in @roster.members { member.value == value and member.active.has(position) }
-      }
+  // The roster has each value at just the listed times of its lifetime.
+  claim every place: Int {
+    every position: Int {
+      @roster.has(place, position)
+        == (@lifetime_index.values().get(place) is some(index)
+          and @lifetimes.keys().get(index) is some(lifetime)
+          and @rest.times().get(position) is some(time)
+          and lifetime.covers(time))
     }
+  }
+
+  claim every position: Int {
+    @roster.active.has(position) == any place: Int { @roster.has(place, position) }
   }
 
 // Expects each of the values with each combination of `rest`, in the order that they're listed. A
@@ -245,44 +252,26 @@ pub fn cross<V: Key + Copy + Owned, Rest: Grid, E>(
     }
   }
 
-  var members = List<Member<V>>()
   var lifetimes = Map<Lifetime<Rest.Time>, ()>(), lifetime_index = Map<V, Size>()
   for at, value in values {
     invariant every other: V { lifetime_index.has(other) == values[..at].has(other) }
-    invariant members.all_distinct(member => member.value)
-    invariant every i in 0..members.size {
-      every j in 0..i { is_listed_before(values, members[j].value, members[i].value) }
-    }
-
-    invariant every member in members { values[..at].has(member.value) }
-    invariant every member in members {
-      every position, time in rest.times() {
-        member.active.has(position) == active(member.value).covers(time)
-      }
-    }
-
-    invariant every done in values[..at] {
-      every time in rest.times() {
-        if active(done).covers(time) {
-          any member in members { member.value == done }
-        }
-      }
+    invariant every i, later in lifetime_index.keys() {
+      every j in 0..i { is_listed_before(values, lifetime_index.keys()[j], later) }
     }
 
     invariant every done, index in lifetime_index {
       lifetimes.keys().get(index) is some(kept) and kept == active(done)
     }
 
-    if lifetime_index.has(value) { continue }
-    lifetime = active(value)
-    positions = lifetime.on_timeline(rest.times())
-    lifetime_index[value] = lifetimes.position_or_insert(lifetime, ())
+    invariant every index in 0..lifetimes.size { lifetime_index.values().has(index) }
 
-    // A value that's never active is dropped, so that a long history doesn't slow a short report.
-    if not positions.is_empty() { members.push(Member { value, active: positions }) }
+    if lifetime_index.has(value) { continue }
+    lifetime_index[value] = lifetimes.position_or_insert(active(value), ())
   }
 
-  Cross { roster: Roster.new(members), lifetimes, lifetime_index, rest }
+  positions = lifetimes.map((lifetime, _) => lifetime.on_timeline(rest.times()))
+  roster = Roster.new(positions, lifetime_index.values())
+  Cross { lifetime_index, lifetimes, roster, rest }
 }
 
 pub Cross<V, Rest> is Grid {
@@ -294,18 +283,16 @@ pub Cross<V, Rest> is Grid {
   fn time(key: (V, Rest.Key)) -> Rest.Time { Rest.time(key.1) }
   fn times(self) -> [Rest.Time] { @rest.times() }
 
-  fn active_positions(self) -> Runs {
-    @roster.active_positions().intersection(@rest.active_positions())
-  }
+  fn active_positions(self) -> Runs { @roster.active.intersection(@rest.active_positions()) }
 
   spec fn has(self, key: (V, Rest.Key)) -> Bool {
-    @rest.has(key.1) and any member in @roster.members {
-      member.value == key.0 and member.active.has(@rest.position(key.1))
-    }
+    @rest.has(key.1)
+      and @lifetime_index.keys().find(key.0) is some(place)
+      and @roster.has(place, @rest.position(key.1))
   }
 
   spec fn is_active_at(self, position: Int) -> Bool {
-    @rest.is_active_at(position) and any member in @roster.members { member.active.has(position) }
+    @rest.is_active_at(position) and @roster.active.has(position)
   }
 
   spec fn position(self, key: (V, Rest.Key)) -> Int { @rest.position(key.1) }
@@ -328,11 +315,7 @@ pub Cross<V, Rest> is Grid {
     if a.0 == b.0 {
       @rest.precedes(a.1, b.1)
     } else {
-      any i in 0..@roster.members.size {
-        any j in 0..i {
-          @roster.members[j].value == a.0 and @roster.members[i].value == b.0
-        }
-      }
+      is_listed_before(@lifetime_index.keys(), a.0, b.0)
     }
   }
 
@@ -344,38 +327,37 @@ pub Cross<V, Rest> is Grid {
   ) -> List<(V, Rest.Key)> {
     var found = List<(V, Rest.Key)>()
     active = @roster.active_during(during)
-    for count, at in active {
-      // What has been found is just the expected combinations of the members so far.
+    for count, next in active.list {
+      // What has been found is just the expected combinations of the values so far.
       invariant every key in found {
         @has(key) and during.has(@position(key)) and not exclude(key)
       }
 
       invariant every key in found {
-        any done in active[..count] { @roster.members[done].value == key.0 }
+        any done in active.list[..count] { @lifetime_index.keys()[done.place] == key.0 }
       }
 
-      invariant every done in active[..count] {
+      invariant every done in active.list[..count] {
         every tail: Rest.Key {
-          if @rest.has(tail)
-              and @roster.members[done].active.has(@rest.position(tail))
+          if @has((@lifetime_index.keys()[done.place], tail))
               and during.has(@rest.position(tail))
-              and not exclude((@roster.members[done].value, tail)) {
-            found.has((@roster.members[done].value, tail))
+              and not exclude((@lifetime_index.keys()[done.place], tail)) {
+            found.has((@lifetime_index.keys()[done.place], tail))
           }
         }
       }
 
-      // It's in order, since each member's combinations follow those of the earlier members.
+      // It's in order, since each value's combinations follow those of the earlier values.
       invariant every i in 0..found.size {
         every j in 0..i { @precedes(found[j], found[i]) }
       }
 
-      member = @roster.members[at]
-      shared = during.intersection(member.active)
-      tails = @rest.combinations(shared, room - found.size, tail => exclude((member.value, tail)))
+      value = @lifetime_index.key_at(next.place)
+      shared = during.within(active.runs[next.from..next.to])
+      tails = @rest.combinations(shared, room - found.size, tail => exclude((value, tail)))
       spec before = found
-      spec added = tails.map(tail => (member.value, tail))
-      for tail in take tails { found.push((member.value, tail)) }
+      spec added = tails.map(tail => (value, tail))
+      for tail in take tails { found.push((value, tail)) }
       prove found == before + added
       if found.size > room { break }
     }

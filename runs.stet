@@ -4,6 +4,8 @@
 // The positions from `from` up to `to`, which is left out.
 internal data Run { from: Size, to: Size }
 
+internal spec fn Run.has(self, position: Int) -> Bool { @from <= position < @to }
+
 internal type Runs { internal readonly list: List<Run> }
   claim are_tidy(@list)
 
@@ -14,7 +16,7 @@ internal spec fn are_tidy(runs: [Run]) -> Bool {
   }
 }
 
-spec fn covers(runs: [Run], position: Int) -> Bool {
+internal spec fn covers(runs: [Run], position: Int) -> Bool {
   any run in runs { run.from <= position < run.to }
 }
 
@@ -62,36 +64,35 @@ internal fn Runs.union(runs: [Run]) -> Runs {
   Runs { list }
 }
 
-// The positions that are in any of the sets.
-internal fn Runs.in_any(sets: [Runs]) -> Runs {
-  claim every position: Int {
-    result.has(position) == any set in sets { set.has(position) }
-  }
-
-  Runs.union(sets.flat_map(set => set.list))
-}
-
 // The positions that are in both. If one has many runs, those that the other misses are skipped.
 internal fn Runs.intersection(self, other: Runs) -> Runs {
   claim every position: Int {
     result.has(position) == (@has(position) and other.has(position))
   }
 
-  few = if @list.size <= other.list.size { self } else { other }
-  many = if @list.size <= other.list.size { other } else { self }
+  if @list.size <= other.list.size { other.within(@list) } else { @within(other.list) }
+}
+
+// The positions that are also in the runs. Its time follows those runs, and the result.
+internal fn Runs.within(self, runs: [Run]) -> Runs {
+  proved require are_tidy(runs)
+  claim every position: Int {
+    result.has(position) == (@has(position) and covers(runs, position))
+  }
+
   var list = List<Run>()
-  for at, run in few.list {
+  for at, run in runs {
     invariant are_tidy(list)
     invariant every done in list {
-      every later in few.list[at..] { done.to <= later.from }
+      every later in runs[at..] { done.to <= later.from }
     }
 
     // The list has just the shared positions of the runs that are done.
     invariant every position: Int {
-      covers(list, position) == (covers(few.list[..at], position) and many.has(position))
+      covers(list, position) == (covers(runs[..at], position) and @has(position))
     }
 
-    overlapping = many.overlapping(run)
+    overlapping = @overlapping(run)
     for count, found in overlapping {
       invariant every done in list {
         done.to <= run.to
@@ -100,7 +101,7 @@ internal fn Runs.intersection(self, other: Runs) -> Runs {
 
       invariant every position: Int {
         covers(list, position)
-          == ((covers(few.list[..at], position) and many.has(position))
+          == ((covers(runs[..at], position) and @has(position))
             or (run.from <= position < run.to and covers(overlapping[..count], position)))
       }
 
@@ -111,29 +112,18 @@ internal fn Runs.intersection(self, other: Runs) -> Runs {
   Runs { list }
 }
 
-internal spec fn Runs.shares_a_position(self, other: Runs) -> Bool {
-  any position: Int { @has(position) and other.has(position) }
+internal spec fn Runs.shares_a_position(self, run: Run) -> Bool {
+  any position: Int { @has(position) and run.has(position) }
 }
 
-// Whether any position is in both. It's quick if either has few runs.
-internal fn Runs.meets(self, other: Runs) -> Bool {
-  claim result == @shares_a_position(other)
+// Whether any position is in both.
+internal fn Runs.meets(self, run: Run) -> Bool {
+  claim result == @shares_a_position(run)
 
-  few = if @list.size <= other.list.size { self } else { other }
-  many = if @list.size <= other.list.size { other } else { self }
-  for at, run in few.list {
-    invariant every position: Int {
-      not (covers(few.list[..at], position) and many.has(position))
-    }
-
-    if many.overlapping(run).first() is some(found) {
-      spec shared = max(run.from, found.from)
-      prove few.has(shared) and many.has(shared)
-      return true
-    }
-  }
-
-  false
+  next = @list.get(@list.partition_point(each => each.to <= run.from)) else return false
+  spec shared = max(run.from, next.from)
+  prove @has(shared)
+  max(run.from, next.from) < run.to
 }
 
 // The runs that have any of this one's positions.

@@ -30,5 +30,5 @@ test "an intersection has each position of both, once and in order" (
   wanted = covered(a).filter(n => covered(b).has(n))
   expect positions(both) == wanted
   expect both.is_empty() == wanted.is_empty()
-  expect runs_of(a).meets(runs_of(b)) == not wanted.is_empty()
+  expect b.any(((from, to)) => runs_of(a).meets(Run { from, to })) == not wanted.is_empty()
 }

@@ -2,7 +2,7 @@
 // and would take minutes if the work followed the spans that don't meet. Here a row is just its
 // combination.
 
-import complete { Lifetime, Span, cross, fill_gaps, timeline }
+import complete { Lifetime, Span, TooManyRows, cross, fill_gaps, timeline }
 
 fn numbers(count: Int) -> List<Int> { List.filled_by(count, n => n) }
 
@@ -30,10 +30,54 @@ fn fills_bookings(is_calendar_first: Bool) -> Bool {
   completed.entries.size == 3_428_572
 }
 
+fn just_at(times: [Int]) -> Lifetime<Int> {
+  Lifetime.during(times.map(time => Span<Int> { first: time, last: time }))
+}
+
+fn scattered(start: Int, step: Int) -> Lifetime<Int> {
+  just_at(numbers(100).map(k => (start + step * k) % 100_000))
+}
+
+fn fills_rota(limit: Int) -> Bool {
+  hours = timeline(numbers(100_000))
+  sites = cross(numbers(5000), hours, active: site => scattered(3571 * site, 997))
+  grid = cross(numbers(5000), sites, active: person => scattered(7919 * person, 1009))
+  var made = 0
+  completed = fill_gaps([], grid, limit, key: row => row, filler: key => {
+    made += 1
+    key
+  }) catch TooManyRows(_) {
+    return limit < 2_500_001 and made == 0
+  }
+
+  completed.entries.size == 2_500_001
+    and completed.entries.size <= limit
+    and completed.entries.first()?.row == (0, (0, 0))
+    and completed.entries.last()?.row == (4999, (4999, 7261))
+}
+
+fn fills_mondays() -> Bool {
+  weeks = numbers(520)
+  products = cross(numbers(2000), timeline(numbers(3640)), active: product => {
+    if product == 0 { return Lifetime.always() }
+    saturdays = weeks.map(week => 7 * week + 5)
+    just_at(if product % 16 == 0 { saturdays + [3633] } else { saturdays })
+  })
+
+  grid = cross(numbers(2000), products, active: _ => just_at(weeks.map(week => 7 * week)))
+  entries = fill_gaps([], grid, limit: 9_000_000, key: row => row, filler: key => key).entries
+  entries.size == 1_288_000
+    and entries.count(entry => entry.row.1.0 == 0) == 1_040_000
+    and entries.all(entry => entry.row.1.0 == 0 or entry.row.1.1 == 3633)
+}
+
 fn main() -> u8 {
   outcomes = [
     passes("the calendar, then a booking", () => fills_bookings(true)),
     passes("a booking, then the calendar", () => fills_bookings(false)),
+    passes("staff by sites", () => fills_rota(9_000_000)),
+    passes("staff by sites, refused", () => fills_rota(1_000_000)),
+    passes("Mondays by Saturdays", () => fills_mondays()),
   ]
 
   if outcomes.has(false) { 1 } else { 0 }
