@@ -1,8 +1,21 @@
-// Completes millions of combinations whose lifetimes have many spans. Each of these takes seconds,
-// and would take minutes if the work followed the spans that don't meet. Here a row is just its
-// combination.
+#!/bin/sh
+# Completes millions of combinations whose lifetimes have many spans. Each call takes seconds, and
+# would take minutes if the work followed the spans that don't meet. Here a row is just its
+# combination. It's a user's program, since one of our own would have the package's claims proved
+# for its closures, and a proof can't follow one that makes lifetimes like these.
+set -eu
 
-import complete { Lifetime, Span, TooManyRows, cross, fill_gaps, timeline }
+package=$PWD
+scratch=$(mktemp -d)
+trap 'rm -rf "$scratch"' EXIT
+
+stet new "$scratch/user" tool empty
+cd "$scratch/user"
+rm -f src/*.tests
+stet add "$package" local/complete
+
+cat > src/main.stet <<'END'
+import local/complete { Lifetime, Span, TooManyRows, cross, fill_gaps, timeline }
 
 fn numbers(count: Int) -> List<Int> { List.filled_by(count, n => n) }
 
@@ -82,3 +95,7 @@ fn main() -> u8 {
 
   if outcomes.has(false) { 1 } else { 0 }
 }
+END
+
+stet build
+tmp/main
