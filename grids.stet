@@ -263,14 +263,35 @@ pub fn cross<V: Key + Copy + Owned, Rest: Grid, E>(
       lifetimes.keys().get(index) is some(kept) and kept == active(done)
     }
 
-    invariant every index in 0..lifetimes.size { lifetime_index.values().has(index) }
+    invariant every index in 0..lifetimes.size {
+      any _, own in lifetime_index { own == index }
+    }
 
     if lifetime_index.has(value) { continue }
     lifetime_index[value] = lifetimes.position_or_insert(active(value), ())
   }
 
   positions = lifetimes.map((lifetime, _) => lifetime.on_timeline(rest.times()))
+  spec own_positions = positions
+  prove positions.size == lifetimes.size
+  prove every index, own in positions {
+    every position: Int {
+      own.has(position)
+        == (rest.times().get(position) is some(time) and lifetimes.keys()[index].covers(time))
+    }
+  }
+
   roster = Roster.new(positions, lifetime_index.values())
+  prove every index, own in own_positions {
+    any place, team in lifetime_index.values() {
+      team == index and every position: Int { roster.has(place, position) == own.has(position) }
+    }
+  }
+
+  prove every position: Int {
+    roster.active.has(position) == any place: Int { roster.has(place, position) }
+  }
+
   Cross { lifetime_index, lifetimes, roster, rest }
 }
 
@@ -286,9 +307,9 @@ pub Cross<V, Rest> is Grid {
   fn active_positions(self) -> Runs { @roster.active.intersection(@rest.active_positions()) }
 
   spec fn has(self, key: (V, Rest.Key)) -> Bool {
-    @rest.has(key.1)
-      and @lifetime_index.keys().find(key.0) is some(place)
-      and @roster.has(place, @rest.position(key.1))
+    @rest.has(key.1) and any place, value in @lifetime_index.keys() {
+      value == key.0 and @roster.has(place, @rest.position(key.1))
+    }
   }
 
   spec fn is_active_at(self, position: Int) -> Bool {
@@ -315,7 +336,9 @@ pub Cross<V, Rest> is Grid {
     if a.0 == b.0 {
       @rest.precedes(a.1, b.1)
     } else {
-      is_listed_before(@lifetime_index.keys(), a.0, b.0)
+      any i, later in @lifetime_index.keys() {
+        any j in 0..i { @lifetime_index.keys()[j] == a.0 and later == b.0 }
+      }
     }
   }
 
@@ -339,7 +362,8 @@ pub Cross<V, Rest> is Grid {
 
       invariant every done in active.list[..count] {
         every tail: Rest.Key {
-          if @has((@lifetime_index.keys()[done.place], tail))
+          if @rest.has(tail)
+              and @roster.has(done.place, @rest.position(tail))
               and during.has(@rest.position(tail))
               and not exclude((@lifetime_index.keys()[done.place], tail)) {
             found.has((@lifetime_index.keys()[done.place], tail))
@@ -352,8 +376,11 @@ pub Cross<V, Rest> is Grid {
         every j in 0..i { @precedes(found[j], found[i]) }
       }
 
+      // So neither fallback is ever taken. They're there to remove guards from a user's build.
+      prove next.place < @lifetime_index.size and next.from <= next.to <= active.runs.size
+      if next.place >= @lifetime_index.size { continue }
       value = @lifetime_index.key_at(next.place)
-      shared = during.within(active.runs[next.from..next.to])
+      shared = during.within(active.runs.slice(next.from, next.to) else [])
       tails = @rest.combinations(shared, room - found.size, tail => exclude((value, tail)))
       spec before = found
       spec added = tails.map(tail => (value, tail))

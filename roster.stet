@@ -12,7 +12,8 @@ type Group = Shift<()>
 const group_size = 16
 
 internal type Roster {
-  // The places of each team's values.
+  // The places of each team's values. It's read with `get`, which is proved never to miss, since an
+  // index would leave a guard in a user's build.
   teams: List<List<Size>>,
   team_of: ProofOnly<List<Size>>,
 
@@ -55,7 +56,7 @@ internal fn Roster.new(take positions: List<Runs>, team_of: [Size]) -> Roster {
   for place, team in team_of {
     invariant teams.size == positions.size and are_teams_of(teams, team_of[..place])
 
-    teams[team].push(place)
+    if edit teams.get(team) is some(places) { places.push(place) }
   }
 
   var shifts = shifts_of(positions)
@@ -65,6 +66,16 @@ internal fn Roster.new(take positions: List<Runs>, team_of: [Size]) -> Roster {
 
   levels = levels_of(shifts)
   active = Runs.union(shifts.map(shift => shift.run))
+  prove every shift in shifts {
+    every position in shift.run.from..shift.run.to { is_on_shift(by_team, shift.team, position) }
+  }
+
+  prove every position: Int {
+    if active.has(position) {
+      any shift in shifts { shift.run.has(position) }
+    }
+  }
+
   Roster { teams, team_of: proof_only(team_of.list()), shifts, levels, active }
 }
 
@@ -118,7 +129,7 @@ internal fn Roster.active_during(self, during: Runs) -> Matches {
 
     if shifts.get(at + 1) is some(next) and next.team == shift.team { continue }
     spec before = list
-    for place in @teams[shift.team] { list.push(Match { place, from, to: at + 1 }) }
+    for place in @teams.get(shift.team) else [] { list.push(Match { place, from, to: at + 1 }) }
     prove list == before + @teams[shift.team].map(place => Match { place, from, to: at + 1 })
     from = at + 1
   }
@@ -272,7 +283,9 @@ spec fn is_on_shift(shifts: [Shift<Size>], team: Int, position: Int) -> Bool {
 
 // Each team lists just its own places, once each.
 spec fn are_teams_of(teams: [List<Size>], team_of: [Size]) -> Bool {
-  (every place, team in team_of { team < teams.size and teams[team].has(place) })
+  (every place, team in team_of {
+    team < teams.size and any own in teams[team] { own == place }
+  })
     and every team, places in teams {
       is_ascending(places)
         and every place in places { place < team_of.size and team_of[place] == team }
