@@ -1,7 +1,7 @@
 // Tests aren't optimized, so each copy that the code asks for is really made. Copying a large
 // neighbour for each gap would make these run out of time.
 
-import complete { cross, fill_from_neighbours, timeline }
+import complete { Needs, cross, fill_from_neighbours, timeline }
 
 data Line { product: Text, units: Int }
 data Stock { shop: Int, hour: Int, total: Int, lines: List<Line> }
@@ -28,4 +28,42 @@ test "a stocktake's lines cost nothing when only its total is carried forward" {
   expect completed.entries.map(entry => entry.row.total) == numbers(20 * 8760).map(n => n / 2190)
   expect completed.entries.filter(entry => not entry.is_filler).map(entry => entry.row) == rows
   expect completed.open_gaps.is_empty()
+}
+
+// Its total says which neighbours it was given.
+fn summed(gap: (Int, Int), previous: Stock?, next: Stock?) -> Stock {
+  Stock {
+    shop: gap.0,
+    hour: gap.1,
+    total: (previous?.total else 0) + (next?.total else 0),
+    lines: [],
+  }
+}
+
+// A closure can take a neighbour in ways that a named function can't, so this has one of those.
+test "large neighbours give what small ones do, as quickly, however they come and go" {
+  needs = each(Needs.all)
+  is_fickle = each(false, true)
+  grid = cross([0, 1], timeline(numbers(30_000)))
+
+  // The rows are before the timeline, on it, tied and after it, and shop 1 has only the last.
+  places = [(0, -1), (0, 9000), (0, 9000), (0, 20_000), (0, 30_000), (1, 30_000)]
+  [small, large] = [0, 100_000].map(size => {
+    completed = fill_from_neighbours(
+      List.filled_by(places.size, n => {
+        Stock { shop: places[n].0, hour: places[n].1, total: 1 << n, lines: lines(size) }
+      }),
+      grid,
+      limit: 99_000,
+      key,
+      needs,
+      filler: summed,
+      is_near: (neighbour, gap) => not is_fickle
+        or gap % (if neighbour < gap { 2 } else { 3 }) == 0,
+    )
+
+    (completed.entries.map(entry => (key(entry.row), entry.row.total)), completed.open_gaps)
+  }) else panic("there are two")
+
+  expect large == small
 }
