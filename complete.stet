@@ -142,7 +142,8 @@ pub fn fill_gaps<Row: Copy + Owned, G: Grid, E>(
   }
 
   Placement { groups, is_placed } = place_within_limit(rows, grid, limit, key, exclude)
-  Filled { entries, .. } = fill_groups(groups, key, gap => some(filler(gap)))
+  Filled { entries, .. } =
+    fill_groups(groups, rows, key, sources: _ => (none, none), filler: (gap, _, _) => filler(gap))
   var unexpected = List<Row>()
   for at, row in rows {
     invariant identical(

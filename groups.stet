@@ -76,12 +76,17 @@ fn gap_count<Row: Copy, K: Key>(groups: Map<K, List<Row>>) -> Int {
 
 type Filled<K, Row> { entries: List<Entry<Row>>, open_gaps: List<K> }
 
-// Turns the groups into entries, with a filler for each one that's empty. If `filler` returns none,
-// that gap is left open.
+// The indexes of the two rows that a filler is made from, in the caller's list.
+type Sources = (Size?, Size?)
+
+// Turns the groups into entries, with a filler for each one that's empty. If `sources` returns
+// none, that gap is left open.
 fn fill_groups<Row: Copy + Owned, K: Key + Copy + Owned, E>(
   take groups: Map<K, List<Row>>,
+  rows: [Row],
   key: fn(Row) -> K,
-  filler: fn(K) -> Row? fails E,
+  sources: fn(K) -> Sources?,
+  filler: fn(K, Row?, Row?) -> Row fails E,
 ) -> Filled<K, Row> fails WrongFiller | E {
   spec keys = (old groups).keys()
   spec lists = (old groups).values()
@@ -103,14 +108,16 @@ fn fill_groups<Row: Copy + Owned, K: Key + Copy + Owned, E>(
   claim if succeeds {
     every entry in result.entries {
       if entry.is_filler {
-        filler(key(entry.row)) returns some(made) and identical(entry.row, made)
+        sources(key(entry.row)) is some(from)
+          and filler(key(entry.row), row_at(rows, from.0), row_at(rows, from.1)) returns made
+          and identical(entry.row, made)
       }
     }
   }
 
   claim if succeeds {
     every gap in result.open_gaps {
-      (old groups).get(gap) is some(group) and group.is_empty() and filler(gap) returns none
+      (old groups).get(gap) is some(group) and group.is_empty() and sources(gap) is none
     }
   }
 
@@ -134,11 +141,17 @@ fn fill_groups<Row: Copy + Owned, K: Key + Copy + Owned, E>(
   claim if succeeds { follow_order(result.open_gaps, keys) }
   claim if fails WrongFiller(_) {
     any combination: K {
-      filler(combination) returns some(row) and key(row) != combination
+      any previous: Row? {
+        any next: Row? {
+          filler(combination, previous, next) returns row and key(row) != combination
+        }
+      }
     }
   }
 
   var entries = List<Entry<Row>>(), open_gaps = List<K>()
+  var earlier = Held<Row> {}, later = Held<Row> {}
+  absent: Row? = none
   for at, (combination, group) in take groups.into_list() {
     invariant entries.size + open_gaps.size
       == lists[..at].sum(done => done.size) + lists[..at].count(done => done.is_empty())
@@ -170,6 +183,7 @@ fn fill_groups<Row: Copy + Owned, K: Key + Copy + Owned, E>(
     }
 
     invariant follow_order(open_gaps, keys)
+    invariant earlier.is_from(rows) and later.is_from(rows)
 
     prove combination == keys[at] and identical(group, lists[at])
     prove if are_keyed {
@@ -179,14 +193,20 @@ fn fill_groups<Row: Copy + Owned, K: Key + Copy + Owned, E>(
     }
 
     spec before = entries
-    if group.is_empty() {
-      match make_filler(combination, key, filler) {
-        some(row) => entries.push(Entry { row, is_filler: true })
-        none => open_gaps.push(combination)
-      }
-    } else {
+    if not group.is_empty() {
       for row in take group { entries.push(Entry { row, is_filler: false }) }
       prove identical(entries, before + lists[at].map(row => Entry { row, is_filler: false }))
+    } else if sources(combination) is some((previous_at, next_at)) {
+      // One gap's next row is often a later gap's previous.
+      if previous_at is not none and previous_at == later.at { swap(edit earlier, edit later) }
+      earlier.fetch(rows, previous_at)
+      later.fetch(rows, next_at)
+      previous = if previous_at is none { absent } else { earlier.row }
+      next = if next_at is none { absent } else { later.row }
+      row = make_filler(combination, key, gap => filler(gap, previous, next))
+      entries.push(Entry { row, is_filler: true })
+    } else {
+      open_gaps.push(combination)
     }
 
     prove if are_keyed {
@@ -206,16 +226,29 @@ fn fill_groups<Row: Copy + Owned, K: Key + Copy + Owned, E>(
   Filled { entries, open_gaps }
 }
 
+// A filler takes an optional row, and some builds can only make one by copying all that the row
+// holds. So that copy is kept for as long as the gaps have the same neighbour.
+type Held<Row> { at: Size? = none, row: Row? = none }
+
+// If no row is wanted, it keeps the one that it has, since the next gap may want that again.
+fn Held.fetch<Row: Copy + Owned>(edit self, rows: [Row], wanted: Size?) {
+  if wanted is some(at) and @at != wanted { self = Held { at: wanted, row: rows.get(at) } }
+}
+
+spec fn Held.is_from<Row: Copy>(self, rows: [Row]) -> Bool { identical(@row, row_at(rows, @at)) }
+
+spec fn row_at<Row: Copy>(rows: [Row], at: Size?) -> Row? { rows.get(try at) }
+
 // A filler with another key would leave its gap open, and could be a row that mustn't exist.
 fn make_filler<Row, K: Key + Copy + Owned, E>(
   wanted: K,
   key: fn(Row) -> K,
-  filler: fn(K) -> Row? fails E,
-) -> Row? fails WrongFiller | E {
-  claim if succeeds and result is some(row) { key(row) == wanted }
-  claim if fails WrongFiller(_) { filler(wanted) is some(row) and key(row) != wanted }
+  filler: fn(K) -> Row fails E,
+) -> Row fails WrongFiller | E {
+  claim if succeeds { key(result) == wanted }
+  claim if fails WrongFiller(_) { key(filler(wanted)) != wanted }
 
-  row = try filler(wanted)
+  row = filler(wanted)
   if key(row) != wanted { fail WrongFiller {} }
   row
 }

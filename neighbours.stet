@@ -176,21 +176,23 @@ pub fn fill_from_neighbours<Row: Copy + Owned, G: Grid, E>(
   Placement { groups, is_placed } = place_within_limit(rows, grid, limit, key, exclude)
   Survey { history, unexpected, off_timeline } = survey(rows, is_placed, grid, key, exclude)
   prove every gap: G.Key {
-    if neighbours_of(gap, history, rows, grid, is_near) returns found {
-      are_neighbours(found.0, found.1, gap, rows, grid, key, exclude, is_near)
+    if neighbours_of(gap, history, grid, is_near) returns found {
+      are_sources(found, gap, rows, grid, key, exclude, is_near)
     }
   } by {
     history_gives_neighbours(gap, history, rows, grid, key, exclude, is_near)
   }
 
-  Filled { entries, open_gaps } = fill_groups(groups, key, gap => {
-    (previous, next) = neighbours_of(gap, history, rows, grid, is_near)
-    if needs.are_met(previous is not none, next is not none) {
-      some(ask_filler(gap, previous, next, filler))
-    } else {
-      none
-    }
-  })
+  Filled { entries, open_gaps } = fill_groups(
+    groups,
+    rows,
+    key,
+    sources: gap => {
+      (previous, next) = neighbours_of(gap, history, grid, is_near)
+      if needs.are_met(previous is not none, next is not none) { (previous, next) } else { none }
+    },
+    filler: (gap, previous, next) => ask_filler(gap, previous, next, filler),
+  )
 
   PartlyCompleted { entries, unexpected, off_timeline, open_gaps }
 }
@@ -285,16 +287,15 @@ fn survey<Row: Copy, G: Grid>(
   Survey { history, unexpected, off_timeline }
 }
 
-// Returns a gap's previous row and its next.
-fn neighbours_of<Row: Copy + Owned, G: Grid>(
+// Returns the indexes of a gap's previous row and its next.
+fn neighbours_of<G: Grid>(
   gap: G.Key,
   history: History<G.Series, G.Time>,
-  rows: [Row],
   grid: G,
   is_near: fn(G.Time, G.Time) -> Bool,
-) -> (Row?, Row?) {
+) -> Sources {
   (earlier, later) = nearest(history, G.series(gap), G.time(gap))
-  (neighbour(earlier, gap, rows, grid, is_near), neighbour(later, gap, rows, grid, is_near))
+  (neighbour(earlier, gap, grid, is_near), neighbour(later, gap, grid, is_near))
 }
 
 // Returns the series' last stamp before the time, and its first one after it.
@@ -324,17 +325,16 @@ fn nearest<S: Key, T: Ordered + Copy>(
   (earlier.last(), later.first())
 }
 
-// Returns the nearest row on one side of a gap, unless it's too far or across a break. Any farther
-// row would be across that break too.
-fn neighbour<Row: Copy, G: Grid>(
+// Returns the index of the nearest row on one side of a gap, unless it's too far or across a break.
+// Any farther row would be across that break too.
+fn neighbour<G: Grid>(
   stamp: Stamp<G.Time>?,
   gap: G.Key,
-  rows: [Row],
   grid: G,
   is_near: fn(G.Time, G.Time) -> Bool,
-) -> Row? {
+) -> Size? {
   (time, at) = try stamp
-  if grid.stays_active(gap, time) and is_near(time, G.time(gap)) { rows.get(at) } else { none }
+  if grid.stays_active(gap, time) and is_near(time, G.time(gap)) { at } else { none }
 }
 
 // The claims above are written in terms of these definitions, which are never compiled.
@@ -371,6 +371,30 @@ pub spec fn are_neighbours<Row, G: Grid>(
   opaque
   is_neighbour(previous, :earlier, gap, rows, grid, key, exclude, is_near)
     and is_neighbour(next, :later, gap, rows, grid, key, exclude, is_near)
+}
+
+// Each index has a row, and those rows are the gap's neighbours.
+spec fn are_sources<Row: Copy, G: Grid>(
+  found: Sources,
+  gap: G.Key,
+  rows: [Row],
+  grid: G,
+  key: fn(Row) -> G.Key,
+  exclude: fn(G.Key) -> Bool,
+  is_near: fn(G.Time, G.Time) -> Bool,
+) -> Bool {
+  (if found.0 is some(at) { at < rows.size })
+    and (if found.1 is some(at) { at < rows.size })
+    and are_neighbours(
+      row_at(rows, found.0),
+      row_at(rows, found.1),
+      gap,
+      rows,
+      grid,
+      key,
+      exclude,
+      is_near,
+    )
 }
 
 pub spec type Side = earlier | later
@@ -486,8 +510,8 @@ proof fn history_gives_neighbours<Row: Copy + Owned, G: Grid>(
   is_near: fn(G.Time, G.Time) -> Bool,
 ) {
   require is_history(history, rows, grid, key, exclude) and are_sorted(history)
-  claim if neighbours_of(gap, history, rows, grid, is_near) returns found {
-    are_neighbours(found.0, found.1, gap, rows, grid, key, exclude, is_near)
+  claim if neighbours_of(gap, history, grid, is_near) returns found {
+    are_sources(found, gap, rows, grid, key, exclude, is_near)
   }
 
   prove every row in rows {
@@ -500,11 +524,11 @@ proof fn history_gives_neighbours<Row: Copy + Owned, G: Grid>(
     }
   }
 
-  prove if neighbours_of(gap, history, rows, grid, is_near) returns found {
-    is_neighbour(found.0, :earlier, gap, rows, grid, key, exclude, is_near)
+  prove if neighbours_of(gap, history, grid, is_near) returns found {
+    is_neighbour(row_at(rows, found.0), :earlier, gap, rows, grid, key, exclude, is_near)
   }
 
-  prove if neighbours_of(gap, history, rows, grid, is_near) returns found {
-    is_neighbour(found.1, :later, gap, rows, grid, key, exclude, is_near)
+  prove if neighbours_of(gap, history, grid, is_near) returns found {
+    is_neighbour(row_at(rows, found.1), :later, gap, rows, grid, key, exclude, is_near)
   }
 }
