@@ -41,3 +41,19 @@ test "values share an equal lifetime wherever they're listed, and each still has
   expect grid.lifetimes.size == 2
   expect [0, 1, 2, 3].map(n => grid.stays_active((n, 5), 0)) == [true, true, false, false]
 }
+
+// The rows that are kept to be searched for neighbours, by their indexes. A row is a combination.
+fn kept_rows<G: Grid>(rows: [G.Key], grid: G) -> List<Size> {
+  placed = place_within_limit(rows, grid, 9999, row => row, _ => false)
+  history = survey(rows, placed.is_placed, grid, row => row, _ => false).history
+  history.values().flat_map(stamps => stamps.map(stamp => stamp.1)).sorted()
+}
+
+test "the prices of products that have ended aren't kept for finding neighbours" {
+  products = cross([0, 1, 2], timeline([360, 361, 362]), active: product => {
+    if product == 0 { Lifetime.always() } else { Lifetime.until(330) }
+  })
+
+  rows = [(7, (1, 10)), (7, (0, 20)), (8, (2, 30)), (8, (0, 40))]
+  expect kept_rows(rows, cross([7, 8], products)) == [1, 3]
+}
