@@ -57,3 +57,29 @@ test "the prices of products that have ended aren't kept for finding neighbours"
   rows = [(7, (1, 10)), (7, (0, 20)), (8, (2, 30)), (8, (0, 40))]
   expect kept_rows(rows, cross([7, 8], products)) == [1, 3]
 }
+
+type Day = Int where 0 <= it <= 11
+
+fn during_drawn(spans: [(Day, Day)]) -> Lifetime<Int> {
+  during(spans.map(((first, length)) => (Int(first), first + length / 2)))
+}
+
+fn joins(lifetime: Lifetime<Int>, a: Int, b: Int) -> Bool {
+  lifetime.stretches.any(stretch => stretch.has(a) and stretch.has(b))
+}
+
+test "a row is kept just if no key has a break between it and some listed time" (
+  shop_spans: List<(Day, Day)>,
+  product_spans: List<(Day, Day)>,
+  days: List<Day>,
+) {
+  shop = during_drawn(shop_spans)
+  product = during_drawn(product_spans)
+  rows = List.filled_by(17, day => (0, (0, day)))
+  for times in [days.map(day => Int(day)), days.first_items(1).map(day => Int(day))] {
+    grid = cross([0], cross([0], timeline(times), active: _ => product), active: _ => shop)
+    expect kept_rows(rows, grid).map(at => Int(at)) == rows.map(row => row.1.1).filter(day => {
+      times.any(time => joins(shop, day, time) and joins(product, day, time))
+    })
+  }
+}
