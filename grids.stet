@@ -52,6 +52,17 @@ trait Grid {
         @joins(key, Self.time(middle)) and @joins(middle, Self.time(middle))
       }
     }
+    // It joins either end to the other, and this one to any time between them.
+    claim every far: Self.Key {
+      if result and Self.series(far) == Self.series(key) and Self.time(far) == other {
+        @joins(far, Self.time(key))
+      }
+    }
+    claim every time: Self.Time {
+      if result and (Self.time(key) <= time <= other or other <= time <= Self.time(key)) {
+        @joins(key, time)
+      }
+    }
 
   // The grid's order.
   spec precedes(self, a: Self.Key, b: Self.Key) -> Bool

@@ -176,7 +176,7 @@ pub fn fill_from_neighbours<Row: Copy + Owned, G: Grid, E>(
   Placement { groups, is_placed } = place_within_limit(rows, grid, limit, key, exclude)
   Survey { history, unexpected, off_timeline } = survey(rows, is_placed, grid, key, exclude)
   prove every gap: G.Key {
-    if neighbours_of(gap, history, grid, is_near) returns found {
+    if grid.has(gap) and neighbours_of(gap, history, grid, is_near) returns found {
       are_sources(found, gap, rows, grid, key, exclude, is_near)
     }
   } by {
@@ -235,8 +235,8 @@ type Survey<Row, S: Key, T> {
   off_timeline: List<Row>,
 }
 
-// Finds the rows that may be neighbours. If such a row wasn't placed, that can only be for its
-// time, so the same pass divides the unplaced rows between their two lists.
+// Finds the rows that may be neighbours. If a row is active, isn't excluded and wasn't placed, that
+// can only be for its time, so the same pass divides the unplaced rows between their two lists.
 fn survey<Row: Copy, G: Grid>(
   rows: [Row],
   is_placed: [Bool],
@@ -273,10 +273,14 @@ fn survey<Row: Copy, G: Grid>(
 
     combination = key(row)
     time = G.time(combination)
+    may_be_neighbour = joins_timeline(grid, combination)
 
     // In this order, `exclude` is never asked about a value that's inactive or wasn't listed.
-    if grid.stays_active(combination, time) and not exclude(combination) {
-      history.get_or_insert(G.series(combination), []).push((time, at))
+    if (may_be_neighbour or grid.stays_active(combination, time)) and not exclude(combination) {
+      if may_be_neighbour {
+        history.get_or_insert(G.series(combination), []).push((time, at))
+      }
+
       if is_placed.get(at) == false { off_timeline.push(row) }
     } else if is_placed.get(at) == false {
       unexpected.push(row)
@@ -285,6 +289,18 @@ fn survey<Row: Copy, G: Grid>(
 
   for _, edit stamps in history { stamps.sort() }
   Survey { history, unexpected, off_timeline }
+}
+
+// Whether its keys all stay active from its time to one that's listed. If not, no gap can have it
+// as a neighbour, and most of a history is often of values that have ended.
+fn joins_timeline<G: Grid>(grid: G, combination: G.Key) -> Bool {
+  claim result == any time in grid.times() { grid.joins(combination, time) }
+
+  // A stretch that has any of the times has the nearest on that side.
+  own = G.time(combination)
+  at = grid.times().partition_point(time => time < own)
+  (grid.times().get(at) is some(later) and grid.stays_active(combination, later))
+    or (grid.times().get(at - 1) is some(earlier) and grid.stays_active(combination, earlier))
 }
 
 // Returns the indexes of a gap's previous row and its next.
@@ -482,7 +498,7 @@ spec fn is_history<Row, G: Grid>(
     }
   })
     and every at, row in rows {
-      if grid.joins(key(row), G.time(key(row))) and not exclude(key(row)) {
+      if not exclude(key(row)) and any time in grid.times() { grid.joins(key(row), time) } {
         has_stamp(history, G.series(key(row)), (G.time(key(row)), at))
       }
     }
@@ -509,13 +525,18 @@ proof fn history_gives_neighbours<Row: Copy + Owned, G: Grid>(
   exclude: fn(G.Key) -> Bool,
   is_near: fn(G.Time, G.Time) -> Bool,
 ) {
-  require is_history(history, rows, grid, key, exclude) and are_sorted(history)
+  require is_history(history, rows, grid, key, exclude) and are_sorted(history) and grid.has(gap)
   claim if neighbours_of(gap, history, grid, is_near) returns found {
     are_sources(found, gap, rows, grid, key, exclude, is_near)
   }
 
   prove every row in rows {
     grid.stays_active(gap, G.time(key(row))) == grid.joins(gap, G.time(key(row)))
+  }
+
+  prove grid.times()[grid.position(gap)] == G.time(gap)
+  prove every row in rows {
+    if can_be_neighbour(key(row), gap, grid, exclude) { grid.joins(key(row), G.time(gap)) }
   }
 
   prove every at, row in rows {

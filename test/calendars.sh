@@ -1,8 +1,7 @@
 #!/bin/sh
-# Completes millions of combinations whose lifetimes have many spans. Each call takes seconds, and
-# would take minutes if the work followed the spans that don't meet. Here a row is just its
-# combination. It's a user's program, since one of our own would have the package's claims proved
-# for its closures, and a proof can't follow one that makes lifetimes like these.
+# Completes reports over long calendars and histories. Each takes seconds, and some would take
+# minutes if the work followed the spans that don't meet. It's a user's program, since one of our own
+# would have the package's claims proved for its closures, and a proof can't follow these.
 set -eu
 
 package=$PWD
@@ -15,7 +14,7 @@ rm -f src/*.tests
 stet add "$package" local/complete
 
 cat > src/main.stet <<'END'
-import local/complete { Lifetime, Span, TooManyRows, cross, fill_gaps, timeline }
+import local/complete { Lifetime, Span, TooManyRows, cross, fill_from_neighbours, fill_gaps, timeline }
 
 fn numbers(count: Int) -> List<Int> { List.filled_by(count, n => n) }
 
@@ -84,6 +83,35 @@ fn fills_mondays() -> Bool {
     and entries.all(entry => entry.row.1.0 == 0 or entry.row.1.1 == 3633)
 }
 
+data Price { shop: Text, product: Text, day: Int, pence: Int }
+
+fn sets_old_prices_aside() -> Bool {
+  prices = List.filled_by(3_000_000, n => {
+    pair = 7919 * n % 10_000_000
+    Price { shop: "shop {pair % 100}", product: "product {pair / 100}", day: n % 300, pence: n }
+  })
+
+  names = numbers(100_000).map(n => "product {n}")
+  products = cross(names, timeline([360, 361, 362]), active: name => {
+    if name == "product 0" or name.ends_with("00") { Lifetime.always() } else { Lifetime.until(330) }
+  })
+
+  completed = fill_from_neighbours(
+    prices,
+    cross(numbers(100).map(n => "shop {n}"), products),
+    limit: 9_000_000,
+    key: price => (price.shop, (price.product, price.day)),
+    needs: :previous,
+    filler: ((_, (_, day)), previous, _) => Price { ..(previous else panic("it's needed")), day },
+  )
+
+  completed.entries.size == 90_000
+    and completed.entries.all(entry => entry.is_filler)
+    and completed.open_gaps.size == 210_000
+    and completed.off_timeline == prices
+    and completed.unexpected.is_empty()
+}
+
 fn main() -> u8 {
   outcomes = [
     passes("the calendar, then a booking", () => fills_bookings(true)),
@@ -91,6 +119,7 @@ fn main() -> u8 {
     passes("staff by sites", () => fills_rota(9_000_000)),
     passes("staff by sites, refused", () => fills_rota(1_000_000)),
     passes("Mondays by Saturdays", () => fills_mondays()),
+    passes("a history of dropped products", () => sets_old_prices_aside()),
   ]
 
   if outcomes.has(false) { 1 } else { 0 }
