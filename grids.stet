@@ -303,6 +303,17 @@ pub fn cross<V: Key + Copy + Owned, Rest: Grid, E>(
     roster.active.has(position) == any place: Int { roster.has(place, position) }
   }
 
+  prove every place, value in lifetime_index.keys() {
+    every position, time in rest.times() {
+      roster.has(place, position) == active(value).covers(time)
+    }
+  }
+
+  prove every value: V {
+    values.has(value)
+      == any place in 0..lifetime_index.size { lifetime_index.keys()[place] == value }
+  }
+
   Cross { lifetime_index, lifetimes, roster, rest }
 }
 
@@ -392,11 +403,26 @@ pub Cross<V, Rest> is Grid {
       if next.place >= @lifetime_index.size { continue }
       value = @lifetime_index.key_at(next.place)
       shared = during.within(active.runs.slice(next.from, next.to) else [])
+      prove every position: Int {
+        shared.has(position) == (during.has(position) and @roster.has(next.place, position))
+      }
+
       tails = @rest.combinations(shared, room - found.size, tail => exclude((value, tail)))
       spec before = found
+      spec own_tails = tails
       spec added = tails.map(tail => (value, tail))
       for tail in take tails { found.push((value, tail)) }
       prove found == before + added
+      prove every key in before { found.has(key) }
+      prove every i, tail in own_tails { found[before.size + i] == (value, tail) }
+      prove every tail in own_tails { found.has((value, tail)) }
+      prove value == @lifetime_index.keys()[next.place]
+      prove found.size > room or every tail: Rest.Key {
+        if @rest.has(tail) and shared.has(@rest.position(tail)) and not exclude((value, tail)) {
+          own_tails.has(tail)
+        }
+      }
+
       if found.size > room { break }
     }
 
