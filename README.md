@@ -48,7 +48,7 @@ This prints six rows for Bath and two for York, of which six are fillers. York's
 
 - **A combination has the shape of its grid.** One of `cross(shops, cross(products, timeline(days)))` is `(shop, (product, day))`. There can be any number of keys.
 - **Nested keys go together as one value.** With `observed(sales, sale => (sale.region, sale.shop))`, no shop is ever put in another region. A list of pairs of your own works too. `observed` sorts, so it can't take a variant or an optional. For those, pass `sales.map(sale => (sale.region, sale.shop))`, which keeps the order that they were first seen in.
-- **A lifetime** is `Lifetime.always()`, `since(first)`, `until(last)`, `between(first, last)`, or `during(spans)` for something that comes and goes, as in `Lifetime.during([Span { last: 5 }, Span { first: 9 }])`. Both ends are included, and an end that's `none` is open. `between` and `during` fail with `BackwardSpan` if a span ends before it starts. For nested keys that each have a lifetime, use `a.overlap(b)`.
+- **A lifetime** is `Lifetime.always()`, `since(first)`, `until(last)`, `between(first, last)`, or `during(spans)` for something that comes and goes, as in `Lifetime.during([Span { last: 5 }, Span { first: 9 }])`. Both ends are included, and an end that's `none` is open. `between` and `during` fail with `BackwardSpan` if a span ends before it starts. For nested keys that each have a lifetime, use `a.overlap(b)`, in either order.
 
 ## Filling the gaps
 `fill_gaps(rows, grid, limit, key, filler, exclude:)` expects a combination if it's in the grid, all of its keys are active at its time, and the optional `exclude` doesn't return true for it. It returns two lists, and each of your rows is in one of them:
@@ -57,9 +57,18 @@ This prints six rows for Bath and two for York, of which six are fillers. York's
 
 It fails with `TooManyRows` if the two together would have more than `limit` rows, and with `WrongFiller` if `filler` makes a row whose key isn't the one that was asked for. A failure of `filler` itself reaches you as it is.
 
-Time and memory depend on your rows, your lists of values, the spans of their lifetimes and the limit, and not on the size of the full product. Completing 730,000 sales to 3.6 million rows took under 2 seconds and 1 GB. Combinations whose lifetimes don't meet are skipped without being tried. The limit doesn't bound two costs:
+Time and memory depend on your rows, your lists of values, the spans of their lifetimes and the limit, and not on the size of the full product. Completing 730,000 sales to 3.6 million rows took under 2 seconds and 1 GB. Combinations whose lifetimes don't meet are skipped without being tried, however many spans they have and however the values are ordered: 5,000 staff by 5,000 sites, each active for 100 scattered hours, took 2 seconds for 2.5 million rows. The limit doesn't bound two costs:
 - **`exclude` is asked about each active combination.** If only a few pairs of a huge product can exist, list those pairs as one nested key.
-- **Each value has its own copy of its spans that meet the timeline,** and the grid also keeps each different lifetime whole. Giving 100,000 products the same 520 working weeks took 1 GB with all of their days listed, and 14 MB with one month's. With 50 spans each and no two alike, a month took 115 MB. If a calendar holds for every value, leave the closed times out of the timeline instead. That makes no break, so a neighbour is then carried over those times.
+- **A grid keeps each different lifetime whole, so its time and memory grow with all the spans of all the different lifetimes, even on a short timeline.** That's how it tells an old row that's sound from one that's outside a lifetime. Equal lifetimes are kept once, so 100,000 products with the same 520 working weeks took 14 MB. With 50 spans each and no two alike, they took 130 MB for one month, and 470 MB with all of their days listed. With one calendar of 3,650 spans, cut to each product's own dates by `overlap`, a one-day report of 223 entries took 4.4 seconds and 1,275 MB.
+
+If a calendar holds for every value, make it the lifetime of an extra key that has one value, and give the others just their own dates. That keeps the calendar's breaks, and the same one-day report took 13 MB and well under a second:
+
+```
+open_hours = cross([()], timeline(hours), active: _ => calendar)
+grid = cross(products, open_hours, active: product => dates_of(product))
+```
+
+A combination is then `(product, ((), hour))`. You can also leave the closed times out of the timeline, but that makes no break, so a neighbour is then carried over those times.
 
 ## Filling a gap from its neighbours
 A missing sale is a zero, but a missing price is the last known one. `fill_from_neighbours` takes the same grids, and also gives your filler the gap's previous row and its next.
@@ -108,7 +117,7 @@ This carries Bath's 100 forward to days 10 and 11, and York's 90 to day 12. York
 - **`is_near`** is optional, and is given a neighbour's time and then the gap's, as in `is_near: (neighbour, gap) => (gap - neighbour).abs() <= 7`. A neighbour that fails is `none`, and no farther row is tried.
 - **`needs`** is `:previous`, `:next`, `:both` or `:nothing`. If a gap lacks that, `filler` isn't called for it, and its combination goes in `open_gaps`, in the order of the keys. Each open gap counts as one row toward `limit`.
 
-A far neighbour takes no longer to find than a near one. Carrying one price over a million days took about a quarter of a second.
+A far neighbour takes no longer to find than a near one. Carrying one price over a million days took about a quarter of a second. A row is copied when it becomes a neighbour, and not again for each gap beside it, so a long run of gaps costs no more next to a large row, in any build.
 
 ## What's proved
 These hold within the limits under "Where the proofs stop".
@@ -139,7 +148,7 @@ Of lifetimes:
 - `between` and `during` fail exactly when a span is backward, and `during` names the first such span.
 
 ### Where the proofs stop
-- **They cover certain grids, and not every type or shape.** For `fill_gaps` those are shops by products by days, shops nested in regions by days, and pairs with no timeline. For `fill_from_neighbours` they're shops by products by days, and pairs with no timeline, where the neighbours aren't covered. proved.stet has these grids. The demo and the two programs in test/ are covered too.
+- **They cover certain grids, and not every type or shape.** For `fill_gaps` those are shops by products by days, shops nested in regions by days, and pairs with no timeline. For `fill_from_neighbours` they're shops by products by days, and pairs with no timeline, where the neighbours aren't covered. proved.stet has these grids. The demo, test/large.stet and test/far.stet are covered too.
 - **For `fill_from_neighbours` they cover what it returns, and not when it calls `filler`.** That matters if your `filler` does more than make a row, such as using up an id. Those calls are only tested.
 - The proof about nested keys works out its overlaps first, and has `active` look them up. Calling `overlap` inside `active` is only tested.
 - They suppose that your functions give the same answer each time that they're asked, and that `filler` doesn't itself fail with `TooManyRows` or `WrongFiller`.
@@ -152,5 +161,5 @@ That your `filler` made a row with the right key is checked on every call.
 - That `fill_from_neighbours` calls `filler` once for each filler and for nothing else, and not at all if it refuses for the limit.
 - That both calls ask for their fillers in order, and that a failure of `filler` or `active` reaches you as it is.
 - That `active` is asked once for each value, and `exclude` once for each active combination. `fill_from_neighbours` asks it about rows too, but never about a value that's inactive or wasn't listed.
-- Its speed, and how much it lists: a vast grid is refused soon after the limit, one in which few lifetimes meet is completed quickly, test/large.stet completes a year of sales, and test/far.stet fills a million gaps from far neighbours. Memory was only measured by hand.
-- The two examples above, which test/as_a_user.sh runs from a program that adds the package.
+- Its speed, and how much it lists: a vast grid is refused soon after the limit, one in which few lifetimes meet is completed quickly, test/large.stet completes a year of sales, test/far.stet fills a million gaps from far neighbours, test/calendars.sh completes reports over long calendars and histories, and test/large_rows.sh fills from large neighbours in a development build and as JavaScript. Memory was only measured by hand.
+- The two programs above, which test/as_a_user.sh runs from a program that adds the package.

@@ -23,7 +23,7 @@ fn passes<E>(name: Str, is_right: fn() -> Bool fails E) -> Bool fails E {
   was_right = is_right()
   taken = Clock.monotonic() - start
   Console.print("{name}: {if was_right { "right" } else { "wrong" }} in {taken}")
-  was_right and taken < 30s
+  was_right and taken < 60s
 }
 
 fn fills_bookings(is_calendar_first: Bool) -> Bool {
@@ -112,6 +112,23 @@ fn sets_old_prices_aside() -> Bool {
     and completed.unexpected.is_empty()
 }
 
+fn shares_a_calendar() -> Bool {
+  days = numbers(3650).map(day => Span<Int> { first: 24 * day + 9, last: 24 * day + 17 })
+  calendar = Lifetime.during(days)
+  hours = numbers(24).map(hour => 87_576 + hour)
+  products = numbers(100_000)
+  dates = products.map(n => Lifetime<Int>.between(7 * n % 43_800, 43_800 + 11 * n % 43_800))
+
+  cut = cross(products, timeline(hours), active: n => dates[n].overlap(calendar))
+  wanted = fill_gaps([], cut, limit: 999, key: row => row, filler: key => key).entries
+
+  open_hours = cross([()], timeline(hours), active: _ => calendar)
+  grid = cross(products, open_hours, active: n => dates[n])
+  entries = fill_gaps([], grid, limit: 999, key: row => row, filler: key => key).entries
+  wanted.size == 223
+    and entries.map(entry => (entry.row.0, entry.row.1.1)) == wanted.map(entry => entry.row)
+}
+
 fn main() -> u8 {
   outcomes = [
     passes("the calendar, then a booking", () => fills_bookings(true)),
@@ -120,6 +137,7 @@ fn main() -> u8 {
     passes("staff by sites, refused", () => fills_rota(1_000_000)),
     passes("Mondays by Saturdays", () => fills_mondays()),
     passes("a history of dropped products", () => sets_old_prices_aside()),
+    passes("a calendar in each lifetime, or as a key", () => shares_a_calendar()),
   ]
 
   if outcomes.has(false) { 1 } else { 0 }

@@ -30,6 +30,22 @@ test "an overlap has the same breaks either way round" {
   expect completed.open_gaps.map(gap => gap.1) == [4, 5, 6, 7, 12, 13]
 }
 
+test "a calendar keeps its breaks as the lifetime of a key that has one value" {
+  calendar = Lifetime<Int>.during([Span { first: 1, last: 3 }, Span { first: 4, last: 9 }])
+  open_days = cross([()], timeline([3, 4]), active: _ => calendar)
+  completed = fill_from_neighbours(
+    [(7, ((), 2))],
+    cross([7], open_days, active: _ => Lifetime.since(2)),
+    limit: 3,
+    key: row => row,
+    needs: :previous,
+    filler: (gap, _, _) => gap,
+  )
+
+  expect completed.entries.map(entry => entry.row) == [(7, ((), 3))]
+  expect completed.open_gaps == [(7, ((), 4))]
+}
+
 test "a booking isn't compared with every one of a calendar's opening times" {
   days = 70_000
   open = Lifetime.during(numbers(days).map(day => Span<Int> { first: 2 * day, last: 2 * day }))
