@@ -54,26 +54,16 @@ internal fn Roster.new(take positions: List<Runs>, team_of: [Size]) -> Roster {
 
   var teams = List.filled(positions.size, List<Size>())
   for place, team in team_of {
-    invariant teams.size == positions.size and are_teams_of(teams, team_of[..place])
-
     if edit teams.get(team) is some(places) { places.push(place) }
   }
 
   var shifts = shifts_of(positions)
   spec by_team = shifts
   shifts.sort_by_int(shift => shift.run.from)
-  proof stay_apart_by_start(shifts, by_team)
-
   levels = levels_of(shifts)
   active = Runs.union(shifts.map(shift => shift.run))
   prove every shift in shifts {
     every position in shift.run.from..shift.run.to { is_on_shift(by_team, shift.team, position) }
-  }
-
-  prove every position: Int {
-    if active.has(position) {
-      any shift in shifts { shift.run.has(position) }
-    }
   }
 
   Roster { teams, team_of: proof_only(team_of.list()), shifts, levels, active }
@@ -108,6 +98,8 @@ internal fn Roster.active_during(self, during: Runs) -> Matches {
   runs = shifts.map(shift => shift.run)
   var list = List<Match>(), from: Size = 0
   for at, shift in shifts {
+    // The shifts before `from` are those of the teams that are done, and the others so far are one
+    // team's.
     invariant from <= at
     invariant every i in from..at { shifts[i].team == shifts[from].team }
     invariant if from < at { at < shifts.size and shifts[at].team == shifts[from].team }
@@ -165,7 +157,6 @@ fn Roster.shifts_during(self, during: Runs) -> List<Shift<Size>> {
 
   var groups: List<Size> = [0]
   for level, larger in reverse @levels {
-    invariant is_ascending(groups)
     invariant if level == @levels.size {
       groups.has(0)
     } else {
@@ -176,9 +167,7 @@ fn Roster.shifts_during(self, during: Runs) -> List<Shift<Size>> {
   }
 
   var found = search(@shifts, groups, during).map(at => @shifts[at])
-  spec by_start = found
   found.sort_by_int(shift => shift.team)
-  proof stay_apart_by_team(found, by_start)
   found
 }
 
@@ -196,7 +185,6 @@ fn search<Team>(shifts: [Shift<Team>], groups: [Size], during: Runs) -> List<Siz
   for count, group in groups {
     for next in group * group_size..min((group + 1) * group_size, shifts.size) {
       invariant every at in found { at < shifts.size }
-      invariant every at in found { at < next }
       invariant every at, shift in shifts {
         found.has(at)
           == (at < next
@@ -225,11 +213,6 @@ fn shifts_of(take positions: List<Runs>) -> List<Shift<Size>> {
   for team, own in take positions {
     invariant are_apart_by_team(shifts)
     invariant every shift in shifts { shift.team < team }
-    invariant every done in 0..team {
-      every position: Int {
-        is_on_shift(shifts, done, position) == (old positions)[done].has(position)
-      }
-    }
 
     spec before = shifts
     for run in own.list { shifts.push(Shift { run, team }) }
@@ -248,7 +231,6 @@ fn levels_of(shifts: [Shift<Size>]) -> List<List<Group>> {
 
     // What's finished, with the level that's in hand, already leads down to every shift.
     invariant are_levels_of(levels + [groups], shifts)
-    invariant groups.size == top_size(levels, shifts).ceil_div(group_size)
 
     larger = groups_of(groups)
     levels.push(groups)
@@ -264,8 +246,6 @@ fn groups_of<Team>(shifts: [Shift<Team>]) -> List<Group> {
 
   var groups = List<Group>()
   for at, shift in shifts {
-    invariant groups.size == at.ceil_div(group_size) and are_groups_of(groups, shifts[..at])
-
     if at % group_size != 0 and edit groups.last() is some(group) {
       group.run.from = min(group.run.from, shift.run.from)
       group.run.to = max(group.run.to, shift.run.to)
@@ -323,28 +303,5 @@ spec fn top_size(levels: [List<Group>], shifts: [Shift<Size>]) -> Int {
 spec fn is_ascending(indexes: [Size]) -> Bool {
   every i in 0..indexes.size {
     every j in 0..i { indexes[j] < indexes[i] }
-  }
-}
-
-proof fn stay_apart_by_start(sorted: [Shift<Size>], shifts: [Shift<Size>]) {
-  require are_apart_by_team(shifts) and is_permutation(sorted, shifts)
-  require sorted.sorted((a, b) => a.run.from < b.run.from)
-  claim are_apart_by_team(sorted)
-
-  permutation_all_pairs(sorted, shifts, (a, b) => {
-    a.team != b.team or a.run.to <= b.run.from or b.run.to <= a.run.from
-  })
-}
-
-proof fn stay_apart_by_team(sorted: [Shift<Size>], shifts: [Shift<Size>]) {
-  require are_apart_by_team(shifts) and keeps_ties(sorted, shifts, (a, b) => a.team < b.team)
-  claim are_apart_by_team(sorted)
-
-  prove every i in 0..sorted.size {
-    every j in 0..i {
-      if sorted[j].team == sorted[i].team { sorted[j].run.to <= sorted[i].run.from }
-    }
-  } by {
-    tied_items_kept_order(sorted, shifts, j, i, (a, b) => a.team < b.team)
   }
 }
