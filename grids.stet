@@ -402,7 +402,10 @@ pub Cross<V, Rest> is Grid {
       prove next.place < @lifetime_index.size and next.from <= next.to <= active.runs.size
       if next.place >= @lifetime_index.size { continue }
       value = @lifetime_index.key_at(next.place)
-      shared = during.within(active.runs.slice(next.from, next.to) else [])
+      own = active.runs.slice(next.from, next.to) else []
+
+      // Most values are active throughout, and then nothing needs to be worked out.
+      shared = if own is [run] and during.is_inside(run) { during } else { during.within(own) }
       prove every position: Int {
         shared.has(position) == (during.has(position) and @roster.has(next.place, position))
       }

@@ -337,8 +337,9 @@ fn nearest<S: Key, T: Ordered + Copy>(
 
   stamps = history.get(series) else return (none, none)
   earlier = stamps[..stamps.partition_point(stamp => stamp.0 < time)]
-  later = stamps[stamps.partition_point(stamp => stamp.0 <= time)..]
-  (earlier.last(), later.first())
+
+  // A gap has no row at its own time, so this stops at the first stamp that it tries.
+  (earlier.last(), stamps[earlier.size..].first_where(stamp => stamp.0 > time))
 }
 
 // Returns the index of the nearest row on one side of a gap, unless it's too far or across a break.

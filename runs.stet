@@ -126,6 +126,20 @@ internal fn Runs.meets(self, run: Run) -> Bool {
   max(run.from, next.from) < run.to
 }
 
+// Whether it has some positions, and the run has all of them.
+internal fn Runs.is_inside(self, run: Run) -> Bool {
+  claim if result {
+    every position: Int {
+      if @has(position) { run.has(position) }
+    }
+  }
+
+  @list is [first, ..]
+    and @list.last() is some(last)
+    and run.from <= first.from
+    and last.to <= run.to
+}
+
 // The runs that have any of this one's positions.
 fn Runs.overlapping(self, run: Run) -> [Run] {
   claim are_tidy(result)

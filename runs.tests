@@ -32,3 +32,13 @@ test "an intersection has each position of both, once and in order" (
   expect both.is_empty() == wanted.is_empty()
   expect b.any(((from, to)) => runs_of(a).meets(Run { from, to })) == not wanted.is_empty()
 }
+
+test "a set is inside a run if it has some positions, and none outside it" (
+  pairs: List<(Position, Position)>,
+  from: Position,
+  to: Position,
+) {
+  own = covered(pairs)
+  expect runs_of(pairs).is_inside(Run { from, to })
+    == (not own.is_empty() and own.all(n => from <= n < to))
+}
