@@ -1,8 +1,7 @@
-// A lifetime's stretches, which callers can't see. The tests of what they can are in tests/.
+// What callers can't see: a lifetime's stretches, what a grid knows of them and how it keeps them,
+// and which rows are kept for finding neighbours. The tests of what callers can see are in tests/.
 
-fn during(pairs: [(Int, Int)]) -> Lifetime<Int> {
-  Lifetime.during(pairs.map(((first, last)) => Span<Int> { first, last }))
-}
+import ./tests/helpers { during }
 
 fn ends(lifetime: Lifetime<Int>) -> List<(Int?, Int?)> {
   lifetime.stretches.map(stretch => (stretch.first, stretch.last))

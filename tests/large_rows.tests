@@ -2,11 +2,11 @@
 // neighbour for each gap would make these run out of time.
 
 import complete { Needs, cross, fill_from_neighbours, timeline }
+import ./helpers { numbers }
 
 data Line { product: Text, units: Int }
 data Stock { shop: Int, hour: Int, total: Int, lines: List<Line> }
 
-fn numbers(count: Int) -> List<Int> { List.filled_by(count, n => n) }
 fn key(row: Stock) -> (Int, Int) { (row.shop, row.hour) }
 
 fn lines(count: Int) -> List<Line> {

@@ -2,42 +2,20 @@
 // test says otherwise.
 
 import complete {
-  Lifetime, Needs, PartlyCompleted, Span, TooManyRows, WrongFiller, cross, fill_from_neighbours,
-  listed, timeline,
+  Lifetime, Needs, PartlyCompleted, TooManyRows, WrongFiller, cross, fill_from_neighbours, listed,
+  timeline,
+}
+import ./helpers { days, during }
+import ./prices {
+  Combination, Price, Prices, bath, bath_and_york, carry, copied, fillers, just_bath, key, tea,
+  tea_on,
 }
 
-data Price { shop: Text, product: Text, day: Int, pence: Int }
-type Combination = (Text, (Text, Int))
-type Prices = PartlyCompleted<Price, Combination>
-
-fn prices(rows: [(Int, Int)]) -> List<Price> {
-  rows.map(((day, pence)) => Price { shop: "Bath", product: "tea", day, pence })
-}
-
-fn key(row: Price) -> Combination { (row.shop, (row.product, row.day)) }
 fn brief(row: Price) -> (Int, Int) { (row.day, row.pence) }
-fn days(first: Int, last: Int) -> List<Int> { List.filled_by(last - first + 1, n => first + n) }
-
-fn during(spans: [(Int, Int)]) -> Lifetime<Int> {
-  Lifetime.during(spans.map(((first, last)) => Span<Int> { first, last }))
-}
-
-fn copied(neighbour: Price?, day: Int) -> Price {
-  Price { ..(neighbour else panic("the filler needs this row")), day }
-}
-
-fn carry(gap: Combination, previous: Price?, _next: Price?) -> Price { copied(previous, gap.1.1) }
-
-fn fillers<K>(completed: PartlyCompleted<Price, K>) -> List<(Int, Int)> {
-  completed.entries.filter(entry => entry.is_filler).map(entry => brief(entry.row))
-}
 
 fn open_days<Shop>(completed: PartlyCompleted<Price, (Shop, (Text, Int))>) -> List<Int> {
   completed.open_gaps.map(gap => gap.1.1)
 }
-
-const bath: List<Text> = ["Bath"]
-const tea: List<Text> = ["tea"]
 
 fn fill(
   rows: [(Int, Int)],
@@ -45,14 +23,7 @@ fn fill(
   needs: Needs,
   filler: fn(Combination, Price?, Price?) -> Price,
 ) -> Prices {
-  fill_from_neighbours(
-    prices(rows),
-    cross(bath, cross(tea, timeline(times))),
-    limit: 99,
-    key,
-    needs,
-    filler,
-  )
+  fill_from_neighbours(bath(rows), cross(just_bath, tea_on(times)), limit: 99, key, needs, filler)
 }
 
 type Given = (Int, (Int, Int)?, (Int, Int)?)
@@ -70,12 +41,11 @@ fn given(rows: [(Int, Int)], times: [Int]) -> List<Given> {
 }
 
 test "a price is carried forward in its own series, and open gaps count toward the limit" {
-  shops: List<Text> = ["Bath", "York"]
-  grid = cross(shops, cross(tea, timeline(days(1, 6))))
-  rows = prices([(2, 100), (5, 130)])
+  grid = cross(bath_and_york, tea_on(days(1, 6)))
+  rows = bath([(2, 100), (5, 130)])
   completed = fill_from_neighbours(rows, grid, limit: 12, key, needs: :previous, filler: carry)
   expect completed.entries.map(entry => entry.row)
-    == prices([(2, 100), (3, 100), (4, 100), (5, 130), (6, 130)])
+    == bath([(2, 100), (3, 100), (4, 100), (5, 130), (6, 130)])
   expect completed.entries.map(entry => entry.is_filler) == [false, true, true, false, true]
   expect completed.open_gaps.map(gap => "{gap.0} {gap.1.1}").join(", ")
     == "Bath 1, York 1, York 2, York 3, York 4, York 5, York 6"
@@ -92,13 +62,13 @@ test "a filler that needs both neighbours can draw a straight line" {
     Price { ..a, day, pence: a.pence + (b.pence - a.pence) * (day - a.day) / (b.day - a.day) }
   })
 
-  expect fillers(completed) == [(3, 110), (4, 120)]
+  expect fillers(completed) == bath([(3, 110), (4, 120)])
   expect open_days(completed) == [1, 6]
 }
 
 test "a filler that needs the next row can carry it back" {
   completed = fill([(2, 100), (5, 130)], days(1, 6), :next, (gap, _, next) => copied(next, gap.1.1))
-  expect fillers(completed) == [(1, 100), (3, 130), (4, 130)]
+  expect fillers(completed) == bath([(1, 100), (3, 130), (4, 130)])
   expect open_days(completed) == [6]
 }
 
@@ -118,8 +88,8 @@ test "rows that are off the timeline are neighbours, and have a list of their ow
   expect given(rows, [14]) == [(14, (12, 120), (20, 150))]
 
   completed = fill(rows, [10, 11, 14, 15], :previous, carry)
-  expect fillers(completed) == [(10, 90), (11, 90), (14, 120), (15, 120)]
-  expect completed.off_timeline == prices(rows)
+  expect fillers(completed) == bath([(10, 90), (11, 90), (14, 120), (15, 120)])
+  expect completed.off_timeline == bath(rows)
   expect completed.unexpected.is_empty()
 }
 
@@ -129,7 +99,7 @@ test "of rows at one time, the previous is the last that came in, and the next i
   completed = fill(rows, days(1, 3), :previous, carry)
   expect completed.entries.map(entry => brief(entry.row))
     == [(1, 10), (1, 11), (2, 11), (3, 30), (3, 31)]
-  expect fillers(completed) == [(2, 11)]
+  expect fillers(completed) == bath([(2, 11)])
 }
 
 type Owner = region | shop | product
@@ -148,7 +118,7 @@ fn carried_during(
 
   pairings: List<(Text, Text)> = [("south", "Bath")]
   fill_from_neighbours(
-    prices([(2, 100), (5, 500), (8, 130)]),
+    bath([(2, 100), (5, 500), (8, 130)]),
     cross(
       pairings,
       cross(tea, timeline(times), active: _ => product),
@@ -164,34 +134,34 @@ fn carried_during(
 test "nothing is carried across a closure, or from a row inside it" {
   owner = each(Owner.all)
   completed = carried_during(owner, [(1, 3), (6, 9)], days(1, 9))
-  expect fillers(completed) == [(3, 100), (9, 130)]
+  expect fillers(completed) == bath([(3, 100), (9, 130)])
   expect open_days(completed) == [1, 6, 7]
-  expect completed.unexpected == prices([(5, 500)])
+  expect completed.unexpected == bath([(5, 500)])
   expect open_days(carried_during(owner, [(1, 3), (6, 9)], days(6, 9))) == [6, 7]
 }
 
 test "spans on consecutive days have a break between them" {
   completed = carried_during(each(Owner.all), [(1, 3), (4, 9)], days(1, 9))
-  expect fillers(completed) == [(3, 100), (6, 500), (7, 500), (9, 130)]
+  expect fillers(completed) == bath([(3, 100), (6, 500), (7, 500), (9, 130)])
   expect open_days(completed) == [1, 4]
 }
 
 test "spans that share an end are one stretch" {
   completed = carried_during(each(Owner.all), [(1, 3), (3, 9)], days(1, 9))
-  expect fillers(completed) == [(3, 100), (4, 100), (6, 500), (7, 500), (9, 130)]
+  expect fillers(completed) == bath([(3, 100), (4, 100), (6, 500), (7, 500), (9, 130)])
   expect open_days(completed) == [1]
 }
 
 test "a stretch reaches through spans that have none of the timeline's days" {
   completed = carried_during(each(Owner.all), [(20, 30), (8, 10), (10, 20)], [30])
-  expect fillers(completed) == [(30, 130)]
+  expect fillers(completed) == bath([(30, 130)])
 }
 
 test "an excluded row is passed over, on the timeline or off it" {
   times = each(days(1, 5), [1, 2, 4, 5].list())
   completed = fill_from_neighbours(
-    prices([(1, 100), (3, 999)]),
-    cross(bath, cross(tea, timeline(times))),
+    bath([(1, 100), (3, 999)]),
+    cross(just_bath, tea_on(times)),
     limit: 99,
     key,
     needs: :previous,
@@ -199,16 +169,16 @@ test "an excluded row is passed over, on the timeline or off it" {
     exclude: ((_, (_, day))) => day == 3,
   )
 
-  expect fillers(completed) == [(2, 100), (4, 100), (5, 100)]
+  expect fillers(completed) == bath([(2, 100), (4, 100), (5, 100)])
   expect completed.open_gaps.is_empty()
-  expect completed.unexpected == prices([(3, 999)])
+  expect completed.unexpected == bath([(3, 999)])
   expect completed.off_timeline.is_empty()
 }
 
 fn carried_if(rows: [(Int, Int)], is_near: fn(Int, Int) -> Bool) -> Prices {
-  grid = cross(bath, cross(tea, timeline(days(1, 6))))
+  grid = cross(just_bath, tea_on(days(1, 6)))
   fill_from_neighbours(
-    prices(rows),
+    bath(rows),
     grid,
     limit: 99,
     key,
@@ -220,13 +190,13 @@ fn carried_if(rows: [(Int, Int)], is_near: fn(Int, Int) -> Bool) -> Prices {
 
 test "a neighbour that isn't near enough is absent" {
   completed = carried_if([(1, 100)], (neighbour, gap) => (gap - neighbour).abs() <= 2)
-  expect fillers(completed) == [(2, 100), (3, 100)]
+  expect fillers(completed) == bath([(2, 100), (3, 100)])
   expect open_days(completed) == [4, 5, 6]
 }
 
 test "no farther row is tried in place of one that isn't near enough" {
   completed = carried_if([(1, 100), (3, 130)], (neighbour, _) => neighbour != 3)
-  expect fillers(completed) == [(2, 100)]
+  expect fillers(completed) == bath([(2, 100)])
   expect open_days(completed) == [4, 5, 6]
 }
 

@@ -1,28 +1,9 @@
 // Which list a row comes back in, if it isn't an entry. Rows are written as (day, price).
 
-import complete {
-  Lifetime, PartlyCompleted, Span, TooManyRows, cross, fill_from_neighbours, fill_gaps, listed,
-  timeline,
-}
-
-data Price { shop: Text, day: Int, pence: Int }
-type Prices = PartlyCompleted<Price, (Text, Int)>
-
-const just_bath: List<Text> = ["Bath"]
-
-fn at(shop: Str, rows: [(Int, Int)]) -> List<Price> {
-  rows.map(((day, pence)) => Price { shop, day, pence })
-}
-
-fn bath(rows: [(Int, Int)]) -> List<Price> { at("Bath", rows) }
-fn key(row: Price) -> (Text, Int) { (row.shop, row.day) }
-
-fn carry(gap: (Text, Int), previous: Price?, _next: Price?) -> Price {
-  Price { ..(previous else panic("the filler needs this row")), day: gap.1 }
-}
-
-fn fillers(completed: Prices) -> List<Price> {
-  completed.entries.filter(entry => entry.is_filler).map(entry => entry.row)
+import complete { Lifetime, TooManyRows, cross, fill_from_neighbours, fill_gaps, listed }
+import ./helpers { during }
+import ./prices {
+  Price, Prices, at, bath, bath_and_york, carry, fillers, just_bath, key, tea, tea_on,
 }
 
 // Carries Bath's prices forward.
@@ -34,24 +15,23 @@ fn report(
 ) -> Prices {
   fill_from_neighbours(
     rows,
-    cross(just_bath, timeline(days), active: _ => open),
+    cross(just_bath, tea_on(days), active: _ => open),
     limit: 99,
     key,
     needs: :previous,
     filler: carry,
-    exclude: ((_, day)) => excluded == day,
+    exclude: ((_, (_, day))) => excluded == day,
   )
 }
 
 test "an earlier price isn't unexpected, and still counts toward the limit" {
-  shops: List<Text> = ["Bath", "York"]
-  grid = cross(shops, timeline([10, 11, 12]))
+  grid = cross(bath_and_york, tea_on([10, 11, 12]))
   rows = bath([(3, 100)]) + at("York", [(11, 90)]) + bath([(12, 130)])
   completed = fill_from_neighbours(rows, grid, limit: 7, key, needs: :previous, filler: carry)
   expect completed.entries.map(entry => entry.row)
     == bath([(10, 100), (11, 100), (12, 130)]) + at("York", [(11, 90), (12, 90)])
   expect completed.entries.map(entry => entry.is_filler) == [true, true, false, false, true]
-  expect completed.open_gaps == [("York", 10)]
+  expect completed.open_gaps == [("York", ("tea", 10))]
   expect completed.off_timeline == bath([(3, 100)])
   expect completed.unexpected.is_empty()
 
@@ -78,8 +58,7 @@ test "a mistake that's also off the timeline comes back once, as unexpected" {
 }
 
 test "old rows that are misspelt, too late or excluded are only unexpected, and count once" {
-  shops: List<Text> = ["Bath", "York"]
-  grid = cross(shops, timeline([10]), active: shop => {
+  grid = cross(bath_and_york, tea_on([10]), active: shop => {
     if shop == "York" { Lifetime.until(5) } else { Lifetime.always() }
   })
 
@@ -91,7 +70,7 @@ test "old rows that are misspelt, too late or excluded are only unexpected, and 
     key,
     needs: :previous,
     filler: carry,
-    exclude: ((_, day)) => day == 3,
+    exclude: ((_, (_, day))) => day == 3,
   )
 
   expect completed.entries.size == 1 and fillers(completed) == bath([(10, 100)])
@@ -101,11 +80,11 @@ test "old rows that are misspelt, too late or excluded are only unexpected, and 
 }
 
 test "a row from before a closure is off the timeline, though it's no neighbour" {
-  open = Lifetime<Int>.during([Span { first: 1, last: 3 }, Span { first: 6, last: 9 }])
+  open = during([(1, 3), (6, 9)])
   completed = report(bath([(2, 100), (8, 130)]), [7, 8, 9], open)
   expect completed.entries.map(entry => entry.row) == bath([(8, 130), (9, 130)])
   expect fillers(completed) == bath([(9, 130)])
-  expect completed.open_gaps == [("Bath", 7)]
+  expect completed.open_gaps == [("Bath", ("tea", 7))]
   expect completed.off_timeline == bath([(2, 100)])
   expect completed.unexpected.is_empty()
 }
@@ -123,11 +102,10 @@ test "if the timeline has no times, every time is off it" {
 }
 
 test "with no timeline, no row is off it" {
-  products: List<Text> = ["tea"]
   rows: List<(Text, Text)> = [("Bath", "tea"), ("Bath", "jam")]
   completed = fill_from_neighbours(
     rows,
-    cross(just_bath, listed(products)),
+    cross(just_bath, listed(tea)),
     limit: 99,
     key: row => row,
     needs: :previous,
@@ -142,10 +120,10 @@ test "with no timeline, no row is off it" {
 test "fill_gaps returns a row that's off the timeline as unexpected" {
   completed = fill_gaps(
     bath([(3, 100)]),
-    cross(just_bath, timeline([10, 11])),
+    cross(just_bath, tea_on([10, 11])),
     limit: 99,
     key,
-    filler: ((shop, day)) => Price { shop, day, pence: 0 },
+    filler: ((shop, (product, day))) => Price { shop, product, day, pence: 0 },
   )
 
   expect completed.entries.map(entry => entry.row) == bath([(10, 0), (11, 0)])

@@ -2,8 +2,7 @@
 // calendar for each value would make the large tests run out of time.
 
 import complete { Lifetime, Span, cross, fill_from_neighbours, fill_gaps, timeline }
-
-fn numbers(count: Int) -> List<Int> { List.filled_by(count, n => n) }
+import ./helpers { during, just_at, numbers }
 
 test "an overlap has the same breaks either way round" {
   dates = Lifetime<Int>.between(2, 13)
@@ -31,7 +30,7 @@ test "an overlap has the same breaks either way round" {
 }
 
 test "a calendar keeps its breaks as the lifetime of a key that has one value" {
-  calendar = Lifetime<Int>.during([Span { first: 1, last: 3 }, Span { first: 4, last: 9 }])
+  calendar = during([(1, 3), (4, 9)])
   open_days = cross([()], timeline([3, 4]), active: _ => calendar)
   completed = fill_from_neighbours(
     [(7, ((), 2))],
@@ -48,7 +47,7 @@ test "a calendar keeps its breaks as the lifetime of a key that has one value" {
 
 test "a booking isn't compared with every one of a calendar's opening times" {
   days = 70_000
-  open = Lifetime.during(numbers(days).map(day => Span<Int> { first: 2 * day, last: 2 * day }))
+  open = just_at(numbers(days).map(day => 2 * day))
   grid = cross(numbers(days), timeline(numbers(2 * days)), active: day => {
     open.overlap(Lifetime.between(2 * day, 2 * day + 1))
   })

@@ -1,9 +1,8 @@
 // Vast grids in which few lifetimes meet. Trying the combinations that aren't active would make
 // each of these tests run out of time. Here a row is just its combination.
 
-import complete { Lifetime, Span, TooManyRows, cross, fill_gaps, timeline }
-
-fn numbers(count: Int) -> List<Int> { List.filled_by(count, n => n) }
+import complete { Lifetime, TooManyRows, cross, fill_gaps, timeline }
+import ./helpers { just_at, numbers }
 
 test "shops that closed before any product was launched cost nothing for each customer" {
   products = cross(numbers(100), timeline([1, 2]), active: _ => Lifetime.since(2))
@@ -33,7 +32,7 @@ const prime = 30_011
 // is saved by knowing only when a value starts and ends.
 fn twice(value: Int, stride: Int) -> Lifetime<Int> {
   early = value * stride % prime
-  Lifetime.during([early, early + prime].map(time => Span<Int> { first: time, last: time }))
+  just_at([early, early + prime])
 }
 
 // Values may be listed from the earliest, from the latest, or in no order.
@@ -55,8 +54,7 @@ test "the time follows the output, however a key's short lifetimes are arranged"
 
 test "a short visit isn't compared with every one of a shop's opening times" {
   count = 100_000
-  opening_times =
-    Lifetime.during(numbers(count).map(day => Span<Int> { first: 2 * day, last: 2 * day }))
+  opening_times = just_at(numbers(count).map(day => 2 * day))
   shops = cross([0], timeline(numbers(2 * count)), active: _ => opening_times)
   grid = cross(numbers(count), shops, active: day => Lifetime.between(2 * day, 2 * day + 1))
   completed = fill_gaps([], grid, limit: count, key: row => row, filler: key => key)
@@ -72,8 +70,7 @@ fn Kind.values(self, days: Int) -> List<Int> {
 // A day is two times, and the many spans cover the first of each.
 fn Kind.lifetime(self, value: Int, days: Int) -> Lifetime<Int> {
   match self {
-    :many_spans =>
-      Lifetime.during(numbers(days).map(day => Span<Int> { first: 2 * day, last: 2 * day }))
+    :many_spans => just_at(numbers(days).map(day => 2 * day))
     :short_lived => Lifetime.between(2 * value, 2 * value + 1)
     :always_active => Lifetime.always()
   }
@@ -95,10 +92,6 @@ test "the time follows the output, whichever key has a lifetime of many spans" {
     (a, (b, (c, time))) = entry.row
     expect a + b + c == day and time == 2 * day
   }
-}
-
-fn just_at(times: [Int]) -> Lifetime<Int> {
-  Lifetime.during(times.map(time => Span<Int> { first: time, last: time }))
 }
 
 test "staff aren't compared with the sites that are open only at their other hours" {
