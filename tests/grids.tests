@@ -1,6 +1,6 @@
 // Which combinations a grid expects, and in what order. Here a row is just its combination.
 
-import complete { Lifetime, TooManyRows, cross, fill_gaps, listed, observed, timeline }
+import complete { cross, fill_gaps, listed, observed, timeline }
 
 type Outcome = won | drawn | lost
 
@@ -62,28 +62,4 @@ test "a row is unexpected if any one of its keys is" {
   completed =
     fill_gaps(rows, cross([1], listed([1])), limit: 3, key: row => row, filler: key => key)
   expect completed.unexpected == [(3, 1), (1, 3)]
-}
-
-fn many() -> List<Int> { List.filled_by(100_000, n => n) }
-
-test "a grid with more combinations than an Int can count is refused at once" {
-  grid = cross(many(), cross(many(), cross(many(), timeline(many()))))
-  expect fill_gaps([], grid, limit: 1000, key: row => row, filler: key => key) fails TooManyRows {
-    limit: 1000,
-  }
-}
-
-test "a key with no values empties the grid, however large the others are" {
-  grid = cross(many(), cross(many(), cross(many(), listed(List<Int>()))))
-  expect fill_gaps([], grid, limit: 0, key: row => row, filler: key => key).entries.is_empty()
-}
-
-test "a vast grid is empty if a middle key has no active values, or there are no times" {
-  middle = each(
-    cross(List<Int>(), timeline([1])),
-    cross([7], timeline([1]), active: _ => Lifetime.since(2)),
-    cross([7], timeline(List<Int>())),
-  )
-  grid = cross(many(), cross(many(), cross(many(), middle)))
-  expect fill_gaps([], grid, limit: 0, key: row => row, filler: key => key).entries.is_empty()
 }

@@ -1,7 +1,7 @@
 // When each key's value was active. Here a row is just its combination.
 
 import complete {
-  BackwardSpan, Cross, Lifetime, Span, Timeline, TooManyRows, cross, fill_gaps, listed, timeline,
+  BackwardSpan, Cross, Lifetime, Span, Timeline, cross, fill_gaps, listed, timeline,
 }
 import time { Date }
 
@@ -85,26 +85,6 @@ test "with no timeline, a value that's never active isn't expected" {
 
   completed = fill_gaps([], grid, limit: 1, key: row => row, filler: key => key)
   expect completed.entries.map(entry => entry.row) == [(2, 9)]
-}
-
-test "times outside a lifetime cost nothing, and take none of the limit" {
-  numbers = List.filled_by(50_000, n => n)
-  products = cross(numbers, timeline(numbers), active: n => Lifetime.since(n + 49_999))
-  grid = cross(numbers, products, active: n => Lifetime.since(n))
-  expect fill_gaps([], grid, limit: 50_000, key: row => row, filler: key => key).entries.size
-    == 50_000
-  expect fill_gaps([], grid, limit: 49_999, key: row => row, filler: key => key) fails TooManyRows {
-    ..,
-  }
-}
-
-// A walk of the later keys would take 10^15 steps, and the test would run out of time.
-test "values whose lifetimes don't meet cost nothing in the keys after them" {
-  numbers = List.filled_by(100_000, n => n)
-  later_keys = cross(numbers, cross(numbers, cross(numbers, timeline([1, 2]))))
-  products = cross([0], later_keys, active: _ => Lifetime.since(2))
-  grid = cross([0], products, active: _ => Lifetime.until(1))
-  expect fill_gaps([], grid, limit: 0, key: row => row, filler: key => key).entries.is_empty()
 }
 
 // This only compiles if the package's failures are the same for every type of key and time.

@@ -2,7 +2,7 @@
 // neighbour for each gap would make these run out of time.
 
 import complete { Needs, cross, fill_from_neighbours, timeline }
-import ./helpers { numbers }
+import ../helpers { numbers }
 
 data Line { product: Text, units: Int }
 data Stock { shop: Int, hour: Int, total: Int, lines: List<Line> }

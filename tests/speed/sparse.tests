@@ -2,7 +2,27 @@
 // each of these tests run out of time. Here a row is just its combination.
 
 import complete { Lifetime, TooManyRows, cross, fill_gaps, timeline }
-import ./helpers { just_at, numbers }
+import ../helpers { just_at, numbers }
+
+test "times outside a lifetime cost nothing, and take none of the limit" {
+  values = numbers(50_000)
+  products = cross(values, timeline(values), active: n => Lifetime.since(n + 49_999))
+  grid = cross(values, products, active: n => Lifetime.since(n))
+  expect fill_gaps([], grid, limit: 50_000, key: row => row, filler: key => key).entries.size
+    == 50_000
+  expect fill_gaps([], grid, limit: 49_999, key: row => row, filler: key => key) fails TooManyRows {
+    ..,
+  }
+}
+
+// A walk of the later keys would take 10^15 steps, and the test would run out of time.
+test "values whose lifetimes don't meet cost nothing in the keys after them" {
+  values = numbers(100_000)
+  later_keys = cross(values, cross(values, cross(values, timeline([1, 2]))))
+  products = cross([0], later_keys, active: _ => Lifetime.since(2))
+  grid = cross([0], products, active: _ => Lifetime.until(1))
+  expect fill_gaps([], grid, limit: 0, key: row => row, filler: key => key).entries.is_empty()
+}
 
 test "shops that closed before any product was launched cost nothing for each customer" {
   products = cross(numbers(100), timeline([1, 2]), active: _ => Lifetime.since(2))
