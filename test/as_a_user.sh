@@ -3,14 +3,7 @@
 # checks the package without most of its claims, so it can fail where our own passes.
 set -eu
 
-package=$PWD
-scratch=$(mktemp -d)
-trap 'rm -rf "$scratch"' EXIT
-
-stet new "$scratch/user" tool empty
-cd "$scratch/user"
-rm -f src/*.tests
-stet add "$package" local/complete
+. test/support/new_user.sh
 
 # Takes the example's number, from 1.
 run_example() {

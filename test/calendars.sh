@@ -4,19 +4,12 @@
 # would have the package's claims proved for its closures, and a proof can't follow these.
 set -eu
 
-package=$PWD
-scratch=$(mktemp -d)
-trap 'rm -rf "$scratch"' EXIT
-
-stet new "$scratch/user" tool empty
-cd "$scratch/user"
-rm -f src/*.tests
-stet add "$package" local/complete
+. test/support/new_user.sh
+add_helpers
 
 cat > src/main.stet <<'END'
 import local/complete { Lifetime, Span, TooManyRows, cross, fill_from_neighbours, fill_gaps, timeline }
-
-fn numbers(count: Int) -> List<Int> { List.filled_by(count, n => n) }
+import ./helpers { just_at, numbers }
 
 fn passes<E>(name: Str, is_right: fn() -> Bool fails E) -> Bool fails E {
   start = Clock.monotonic()
@@ -40,10 +33,6 @@ fn fills_bookings(is_calendar_first: Bool) -> Bool {
 
   completed = fill_gaps([], grid, limit: 9_000_000, key: row => row, filler: key => key)
   completed.entries.size == 3_428_572
-}
-
-fn just_at(times: [Int]) -> Lifetime<Int> {
-  Lifetime.during(times.map(time => Span<Int> { first: time, last: time }))
 }
 
 fn scattered(start: Int, step: Int) -> Lifetime<Int> {

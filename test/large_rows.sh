@@ -3,22 +3,15 @@
 # code asks for. Each takes seconds, and would take minutes if each gap copied its neighbours.
 set -eu
 
-package=$PWD
-scratch=$(mktemp -d)
-trap 'rm -rf "$scratch"' EXIT
-
-stet new "$scratch/user" tool empty
-cd "$scratch/user"
-rm -f src/*.tests
-stet add "$package" local/complete
+. test/support/new_user.sh
+add_helpers
 
 cat > src/main.stet <<'END'
 import local/complete { cross, fill_from_neighbours, timeline }
+import ./helpers { numbers }
 
 data Line { product: Text, units: Int }
 data Stock { shop: Int, hour: Int, total: Int, lines: List<Line> }
-
-fn numbers(count: Int) -> List<Int> { List.filled_by(count, n => n) }
 
 fn main() -> u8 {
   lines = numbers(5000).map(n => Line { product: "product {n}", units: 1 })

@@ -1,4 +1,4 @@
-// Lists and lifetimes for any test.
+// Lists and lifetimes for any test. The programs that test/*.sh build get a copy of this file.
 
 import complete { Lifetime, Span }
 
