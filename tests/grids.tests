@@ -1,6 +1,6 @@
 // Which combinations a grid expects, and in what order. Here a row is just its combination.
 
-import complete { cross, fill_gaps, listed, observed, timeline }
+import complete { Lifetime, TooManyRows, cross, fill_gaps, listed, observed, timeline }
 
 type Outcome = won | drawn | lost
 
@@ -55,6 +55,56 @@ test "nested keys occur only in the pairings that were observed" {
     ((("south", "Bath"), 1), false),
     ((("south", "Bath"), 2), false),
   ]
+}
+
+test "a shop that was seen in two regions is in both, unless each pairing has a lifetime" {
+  north: (Text, Text) = ("north", "Bath")
+  south: (Text, Text) = ("south", "Bath")
+  rows = [(south, 1), (north, 4)]
+  pairings = observed(rows, row => row.0)
+  days = timeline([1, 2, 3, 4])
+
+  both = fill_gaps(rows, cross(pairings, days), limit: 99, key: row => row, filler: key => key)
+  expect both.entries.map(entry => (entry.row, entry.is_filler)) == [
+    ((north, 1), true),
+    ((north, 2), true),
+    ((north, 3), true),
+    ((north, 4), false),
+    ((south, 1), false),
+    ((south, 2), true),
+    ((south, 3), true),
+    ((south, 4), true),
+  ]
+
+  grid = cross(pairings, days, active: pairing => {
+    if pairing == south { Lifetime.until(2) } else { Lifetime.since(3) }
+  })
+
+  moved = fill_gaps(rows, grid, limit: 99, key: row => row, filler: key => key)
+  expect moved.entries.map(entry => (entry.row, entry.is_filler))
+    == [((north, 3), true), ((north, 4), false), ((south, 1), false), ((south, 2), true)]
+  expect both.unexpected.is_empty() and moved.unexpected.is_empty()
+}
+
+type Region = north | south
+
+test "pairings that are mapped from the rows keep the order that they were first seen in" {
+  bath: (Region, Text) = (:south, "Bath")
+  york: (Region, Text) = (:north, "York")
+  rows = [(bath, 2), (york, 1), (bath, 2)]
+  grid = cross(rows.map(row => row.0), timeline([1, 2]))
+  completed = fill_gaps(rows, grid, limit: 5, key: row => row, filler: key => key)
+  expect completed.entries.map(entry => (entry.row, entry.is_filler)) == [
+    ((bath, 1), true),
+    ((bath, 2), false),
+    ((bath, 2), false),
+    ((york, 1), false),
+    ((york, 2), true),
+  ]
+
+  expect fill_gaps(rows, grid, limit: 4, key: row => row, filler: key => key) fails TooManyRows {
+    limit: 4,
+  }
 }
 
 test "a row is unexpected if any one of its keys is" {

@@ -3,7 +3,7 @@
 import complete {
   BackwardSpan, Cross, Lifetime, Span, Timeline, cross, fill_gaps, listed, timeline,
 }
-import time { Date }
+import time { Date, YearMonth }
 
 // Returns the days on which a shop with this lifetime gets fillers.
 fn filled_days(lifetime: Lifetime<Int>) -> List<Int> {
@@ -74,6 +74,22 @@ test "dates work as times, over a leap day and with an end far in the future" {
   completed = fill_gaps([], grid, limit: 3, key: row => row, filler: key => key)
   expect completed.entries.map(entry => "{entry.row.1}")
     == ["2028-02-28", "2028-02-29", "2028-03-01"]
+}
+
+test "a shop that opens in the middle of a month is only active in it if the times are months" {
+  firsts = ["2027-01-01", "2027-02-01", "2027-03-01"].map(text => date(text))
+  by_date = cross([0], timeline(firsts), active: _ => Lifetime.since(date("2027-01-15")))
+  dated = fill_gaps([(0, firsts[0])], by_date, limit: 99, key: row => row, filler: key => key)
+  expect dated.entries.map(entry => (entry.row.1, entry.is_filler))
+    == [(firsts[1], true), (firsts[2], true)]
+  expect dated.unexpected == [(0, firsts[0])]
+
+  months = [1, 2, 3].map(month => YearMonth { year: 2027, month })
+  by_month = cross([0], timeline(months), active: _ => Lifetime.since(months[0]))
+  monthly = fill_gaps([(0, months[0])], by_month, limit: 99, key: row => row, filler: key => key)
+  expect monthly.entries.map(entry => (entry.row.1, entry.is_filler))
+    == [(months[0], false), (months[1], true), (months[2], true)]
+  expect monthly.unexpected.is_empty()
 }
 
 test "with no timeline, a value that's never active isn't expected" {

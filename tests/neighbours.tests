@@ -7,7 +7,7 @@ import complete {
 }
 import ./helpers { days, during }
 import ./prices {
-  Combination, Price, Prices, bath, bath_and_york, carry, copied, fillers, just_bath, key, tea,
+  Combination, Price, Prices, at, bath, bath_and_york, carry, copied, fillers, just_bath, key, tea,
   tea_on,
 }
 
@@ -198,6 +198,39 @@ test "no farther row is tried in place of one that isn't near enough" {
   completed = carried_if([(1, 100), (3, 130)], (neighbour, _) => neighbour != 3)
   expect fillers(completed) == bath([(2, 100)])
   expect open_days(completed) == [4, 5, 6]
+}
+
+test "each gap is given just its own shop's neighbours, as they come near and fall behind" {
+  rows = at("York", [(5, 55)]) + bath([(1, 10), (5, 50)])
+  var calls = List<(Text, Int, Price?, Price?)>()
+  completed = fill_from_neighbours(
+    rows,
+    cross(bath_and_york, tea_on(days(1, 7))),
+    limit: 99,
+    key,
+    needs: :nothing,
+    filler: ((shop, (product, day)), previous, next) => {
+      calls.push((shop, day, previous, next))
+      Price { shop, product, day, pence: 0 }
+    },
+    is_near: (neighbour, gap) => gap - 1 <= neighbour <= gap + 2,
+  )
+
+  expect calls == [
+    ("Bath", 2, rows[1], none),
+    ("Bath", 3, none, rows[2]),
+    ("Bath", 4, none, rows[2]),
+    ("Bath", 6, rows[2], none),
+    ("Bath", 7, none, none),
+    ("York", 1, none, none),
+    ("York", 2, none, none),
+    ("York", 3, none, rows[0]),
+    ("York", 4, none, rows[0]),
+    ("York", 6, rows[0], none),
+    ("York", 7, none, none),
+  ]
+
+  expect completed.entries.size == 14 and completed.open_gaps.is_empty()
 }
 
 test "with no timeline, no gap has a neighbour" {

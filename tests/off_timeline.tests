@@ -1,6 +1,6 @@
 // Which list a row comes back in, if it isn't an entry. Rows are written as (day, price).
 
-import complete { Lifetime, TooManyRows, cross, fill_from_neighbours, fill_gaps, listed }
+import complete { Lifetime, TooManyRows, cross, fill_from_neighbours, fill_gaps, listed, observed }
 import ./helpers { during }
 import ./prices {
   Price, Prices, at, bath, bath_and_york, carry, fillers, just_bath, key, tea, tea_on,
@@ -77,6 +77,37 @@ test "old rows that are misspelt, too late or excluded are only unexpected, and 
   expect completed.open_gaps.is_empty()
   expect completed.off_timeline == [rows[0], rows[3]]
   expect completed.unexpected == [rows[1], rows[2], rows[4]]
+}
+
+test "a misspelling is only unexpected if the shops are listed, since `observed` makes it a shop" {
+  rows = bath([(2, 100)]) + at("Bth", [(3, 90)])
+  grid = cross(observed(rows, row => row.shop), tea_on([10]))
+  seen = fill_from_neighbours(rows, grid, limit: 99, key, needs: :previous, filler: carry)
+  expect seen.entries.size == 2 and fillers(seen) == bath([(10, 100)]) + at("Bth", [(10, 90)])
+  expect seen.off_timeline == rows
+  expect seen.unexpected.is_empty() and seen.open_gaps.is_empty()
+
+  named = report(rows, [10])
+  expect named.entries.size == 1 and fillers(named) == bath([(10, 100)])
+  expect named.off_timeline == [rows[0]]
+  expect named.unexpected == [rows[1]]
+  expect named.open_gaps.is_empty()
+}
+
+test "a row between two listed days is a neighbour, unless the shop was closed then" {
+  rows = bath([(4, 100), (6, 70)])
+  open = report(rows, [4, 5, 8, 9])
+  expect open.entries.map(entry => entry.row) == bath([(4, 100), (5, 100), (8, 70), (9, 70)])
+  expect fillers(open) == bath([(5, 100), (8, 70), (9, 70)])
+  expect open.off_timeline == [rows[1]]
+  expect open.unexpected.is_empty() and open.open_gaps.is_empty()
+
+  closed = report(rows, [4, 5, 8, 9], during([(1, 5), (8, 12)]))
+  expect closed.entries.map(entry => entry.row) == bath([(4, 100), (5, 100)])
+  expect fillers(closed) == bath([(5, 100)])
+  expect closed.open_gaps == [("Bath", ("tea", 8)), ("Bath", ("tea", 9))]
+  expect closed.unexpected == [rows[1]]
+  expect closed.off_timeline.is_empty()
 }
 
 test "a row from before a closure is off the timeline, though it's no neighbour" {

@@ -1,6 +1,7 @@
-// What becomes of the caller's rows and fillers, on a grid of one key.
+// What becomes of the caller's rows and fillers, mostly on a grid of one key.
 
-import complete { Completed, Entry, WrongFiller, fill_gaps, timeline }
+import complete { Completed, Entry, WrongFiller, cross, fill_gaps, timeline }
+import ./prices { Price, at, bath, bath_and_york, key, tea_on }
 
 data Reading { day: Int, value: Int }
 
@@ -65,6 +66,25 @@ test "a filler is asked for once for each gap, in order" {
   )
 
   expect asked == [1, 3]
+}
+
+test "the rows of a completed list come back as they are, and none is marked" {
+  grid = cross(bath_and_york, tea_on([1, 2]))
+  first = fill_gaps(
+    bath([(2, 5), (9, 7)]),
+    grid,
+    limit: 5,
+    key,
+    filler: ((shop, (product, day))) => { Price { shop, product, day, pence: 0 } },
+  )
+
+  rows = first.entries.map(entry => entry.row)
+  expect rows == bath([(1, 0), (2, 5)]) + at("York", [(1, 0), (2, 0)])
+  expect first.entries.map(entry => entry.is_filler) == [true, false, true, true]
+
+  again = fill_gaps(rows, grid, limit: 4, key, filler: _ => panic("there's no gap"))
+  expect again.entries == rows.map(row => Entry { row, is_filler: false })
+  expect again.unexpected.is_empty()
 }
 
 test "a filler with the wrong key is refused" {
