@@ -41,6 +41,7 @@ trait Grid {
   spec joins(self, key: Self.Key, other: Self.Time) -> Bool
     claim if result and @times().has(Self.time(key)) { @has(key) }
 
+  // Works out what `joins` defines. The code asks it whether a row can be carried to a gap.
   stays_active(self, key: Self.Key, other: Self.Time) -> Bool
     claim result == @joins(key, other)
     // A stretch has all of its series' combinations between any two of its times.
@@ -87,6 +88,15 @@ trait Grid {
       every j in 0..i { @precedes(result[j], result[i]) }
     }
 }
+
+// Whether each of the combination's values is listed, and is active at its time, which needn't be
+// on the timeline. With no timeline, it's false.
+inline fn is_listed_and_active<G: Grid>(grid: G, combination: G.Key) -> Bool {
+  grid.stays_active(combination, G.time(combination))
+}
+
+// This is a grid's `joins`, for claims in other modules, which can't name the members of Grid.
+pub spec fn reaches<G: Grid>(grid: G, gap: G.Key, time: G.Time) -> Bool { grid.joins(gap, time) }
 
 // A grid of one key, whose values are times.
 pub type Timeline<T: Ordered + Key + Copy + Owned> { ascending: List<T> }
@@ -350,7 +360,7 @@ pub Cross<V, Rest> is Grid {
   fn stays_active(self, key: (V, Rest.Key), other: Rest.Time) -> Bool {
     @lifetime_index.get(key.0) is some(index)
       and index < @lifetimes.size
-      and @lifetimes.key_at(index).has_stretch_with(Rest.time(key.1), other)
+      and @lifetimes.key_at(index).stays_active(Rest.time(key.1), other)
       and @rest.stays_active(key.1, other)
   }
 

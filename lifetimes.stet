@@ -30,7 +30,8 @@ pub spec fn Lifetime.covers(self, time: T) -> Bool {
   any stretch in @stretches { stretch.covers(time) }
 }
 
-// Both times are in the lifetime, with no break between them. Either may be the earlier.
+// Both times are in one stretch, so there's no break between them. Either may be the earlier. Of a
+// lifetime or a grid, claims call this `joins`, and the code that they check is `stays_active`.
 pub spec fn Lifetime.joins(self, a: T, b: T) -> Bool { any_joins(@stretches, a, b) }
 
 pub spec fn Lifetime.is_unbroken(self) -> Bool {
@@ -133,10 +134,7 @@ pub fn Lifetime.during(spans: [Span<T>]) -> Lifetime<T> fails BackwardSpan {
 fn merged<T: Ordered + Copy + Owned>(spans: [Span<T>]) -> List<Span<T>> {
   proved require every span in spans { not span.is_backward() }
   claim are_apart(result) and result.size <= spans.size
-  claim every time: T {
-    any_joins(result, time, time) == any_joins(spans, time, time)
-  }
-
+  claim every time: T { any_covers(result, time) == any_covers(spans, time) }
   claim every time: T { any_goes_past(result, time) == any_goes_past(spans, time) }
 
   var ascending = spans.list()
@@ -150,7 +148,7 @@ fn merged<T: Ordered + Copy + Owned>(spans: [Span<T>]) -> List<Span<T>> {
     }
 
     invariant every time: T {
-      any_joins(stretches, time, time) == any_joins(ascending[..at], time, time)
+      any_covers(stretches, time) == any_covers(ascending[..at], time)
     }
 
     invariant every time: T {
@@ -223,7 +221,7 @@ fn Lifetime.on_timeline(self, times: [T]) -> Runs {
     }
 
     invariant every position, time in times {
-      (any run in runs { run.from <= position < run.to }) == any_joins(nearby[..at], time, time)
+      (any run in runs { run.from <= position < run.to }) == any_covers(nearby[..at], time)
     }
 
     run = span_positions(stretch, times)
@@ -233,7 +231,8 @@ fn Lifetime.on_timeline(self, times: [T]) -> Runs {
   Runs.of_tidy(runs)
 }
 
-fn Lifetime.has_stretch_with(self, a: T, b: T) -> Bool {
+// Works out what `joins` defines.
+fn Lifetime.stays_active(self, a: T, b: T) -> Bool {
   claim result == @joins(a, b)
 
   both = if a < b { Span { first: a, last: b } } else { Span { first: b, last: a } }
@@ -309,6 +308,10 @@ spec fn are_apart<T: Ordered>(spans: [Span<T>]) -> Bool {
   (every span in spans { not span.is_backward() }) and every i in 0..spans.size {
     every j in 0..i { spans[j].is_before(spans[i]) }
   }
+}
+
+spec fn any_covers<T: Ordered>(spans: [Span<T>], time: T) -> Bool {
+  any span in spans { span.covers(time) }
 }
 
 spec fn any_joins<T: Ordered>(spans: [Span<T>], a: T, b: T) -> Bool {

@@ -272,18 +272,18 @@ fn survey<Row: Copy, G: Grid>(
       == rows[..at].filter(done => not is_expected(grid, key(done), exclude)).size
 
     combination = key(row)
-    time = G.time(combination)
-    may_be_neighbour = joins_timeline(grid, combination)
+    is_in_reach = stays_active_to_timeline(grid, combination)
 
-    // In this order, `exclude` is never asked about a value that's inactive or wasn't listed.
-    if (may_be_neighbour or grid.stays_active(combination, time)) and not exclude(combination) {
-      if may_be_neighbour {
-        history.get_or_insert(G.series(combination), []).push((time, at))
-      }
+    // In this order, `exclude` is never asked about a value that's inactive or wasn't listed. A row
+    // that's in reach is known to be active, which saves looking it up again.
+    is_sound = (is_in_reach or is_listed_and_active(grid, combination)) and not exclude(combination)
 
-      if is_placed.get(at) == false { off_timeline.push(row) }
-    } else if is_placed.get(at) == false {
-      unexpected.push(row)
+    if is_sound and is_in_reach {
+      history.get_or_insert(G.series(combination), []).push((G.time(combination), at))
+    }
+
+    if is_placed.get(at) == false {
+      if is_sound { off_timeline.push(row) } else { unexpected.push(row) }
     }
   }
 
@@ -293,7 +293,7 @@ fn survey<Row: Copy, G: Grid>(
 
 // Whether its keys all stay active from its time to one that's listed. If not, no gap can have it
 // as a neighbour, and most of a history is often of values that have ended.
-fn joins_timeline<G: Grid>(grid: G, combination: G.Key) -> Bool {
+fn stays_active_to_timeline<G: Grid>(grid: G, combination: G.Key) -> Bool {
   claim result == any time in grid.times() { grid.joins(combination, time) }
 
   // A stretch that has any of the times has the nearest on that side.
@@ -363,7 +363,7 @@ pub spec fn is_only_off_timeline<G: Grid>(
   exclude: fn(G.Key) -> Bool,
 ) -> Bool {
   time = G.time(combination)
-  reaches(grid, combination, time) and not exclude(combination) and not grid.times().has(time)
+  grid.joins(combination, time) and not exclude(combination) and not grid.times().has(time)
 }
 
 pub spec fn is_mistaken<G: Grid>(grid: G, combination: G.Key, exclude: fn(G.Key) -> Bool) -> Bool {
@@ -477,11 +477,8 @@ spec fn can_be_neighbour<G: Grid>(
   grid: G,
   exclude: fn(G.Key) -> Bool,
 ) -> Bool {
-  G.series(other) == G.series(gap) and reaches(grid, gap, G.time(other)) and not exclude(other)
+  G.series(other) == G.series(gap) and grid.joins(gap, G.time(other)) and not exclude(other)
 }
-
-// Each of the gap's keys is active from its time to this one, with no break.
-pub spec fn reaches<G: Grid>(grid: G, gap: G.Key, time: G.Time) -> Bool { grid.joins(gap, time) }
 
 spec fn is_history<Row, G: Grid>(
   history: History<G.Series, G.Time>,
