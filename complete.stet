@@ -7,6 +7,7 @@ pub module
 
 must not panic
 
+import ./fallbacks { never_taken }
 import ./roster { Roster }
 import ./runs { Run, Runs, are_tidy }
 
@@ -151,7 +152,7 @@ pub fn fill_gaps<Row: Copy + Owned, G: Grid, E>(
       rows[..at].filter(done => not is_expected(grid, key(done), exclude)),
     )
 
-    if is_placed.get(at) == false { unexpected.push(row) }
+    if is_left_out(is_placed, at) { unexpected.push(row) }
   }
 
   Completed { entries, unexpected }

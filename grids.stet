@@ -132,10 +132,13 @@ pub Timeline<T> is Grid {
   fn combinations(self, during: Runs, _room: Int, exclude: fn(T) -> Bool) -> List<T> {
     var found = List<T>()
     for run in during.list {
-      // So the `min` never cuts a run short. It's there to remove the guard on the index, which a
-      // `proved require` can't do in a user's build.
-      prove during.has(run.to - 1) and run.to <= @ascending.size
-      for position in run.from..min(run.to, @ascending.size) {
+      prove during.has(run.to - 1)
+      if run.to > @ascending.size {
+        never_taken()
+        continue
+      }
+
+      for position in run.from..run.to {
         invariant is_ascending(found)
         invariant every time in found { @has(time) and during.has(@position(time)) }
         invariant every time in found { @position(time) < position }
@@ -213,6 +216,8 @@ pub type Cross<V: Key + Copy + Owned, Rest: Grid> {
   roster: Roster,
   rest: Rest,
 }
+  claim every _, index in @lifetime_index { index < @lifetimes.size }
+
   // The roster has each value at just the listed times of its lifetime.
   claim every place: Int {
     every position: Int {
@@ -358,9 +363,13 @@ pub Cross<V, Rest> is Grid {
   }
 
   fn stays_active(self, key: (V, Rest.Key), other: Rest.Time) -> Bool {
-    @lifetime_index.get(key.0) is some(index)
-      and index < @lifetimes.size
-      and @lifetimes.key_at(index).stays_active(Rest.time(key.1), other)
+    index = @lifetime_index.get(key.0) else return false
+    if index >= @lifetimes.size {
+      never_taken()
+      return false
+    }
+
+    @lifetimes.key_at(index).stays_active(Rest.time(key.1), other)
       and @rest.stays_active(key.1, other)
   }
 
@@ -408,11 +417,16 @@ pub Cross<V, Rest> is Grid {
         every j in 0..i { @precedes(found[j], found[i]) }
       }
 
-      // So neither fallback is ever taken. They're there to remove guards from a user's build.
-      prove next.place < @lifetime_index.size and next.from <= next.to <= active.runs.size
-      if next.place >= @lifetime_index.size { continue }
+      if next.place >= @lifetime_index.size {
+        never_taken()
+        continue
+      }
+
       value = @lifetime_index.key_at(next.place)
-      own = active.runs.slice(next.from, next.to) else []
+      own = active.runs.slice(next.from, next.to) else {
+        never_taken()
+        continue
+      }
 
       // Most values are active throughout, and then nothing needs to be worked out.
       shared = if own is [run] and during.is_inside(run) { during } else { during.within(own) }

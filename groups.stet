@@ -6,9 +6,20 @@ type Placement<K: Key, Row> {
   // Each expected combination has a group of real rows, which is empty if it needs a filler.
   groups: Map<K, List<Row>>,
 
-  // For each of the caller's rows, whether it's in a group. It's read with `get`, since an index
-  // would leave a guard in a user's build.
+  // For each of the caller's rows, whether it's in a group.
   is_placed: List<Bool>,
+}
+
+// Whether the row at this index is in no group.
+inline fn is_left_out(is_placed: [Bool], at: Size) -> Bool {
+  proved require at < is_placed.size
+
+  is_in_group = is_placed.get(at) else {
+    never_taken()
+    return false
+  }
+
+  not is_in_group
 }
 
 fn place_rows<Row: Copy, K: Key + Copy>(

@@ -282,7 +282,7 @@ fn survey<Row: Copy, G: Grid>(
       history.get_or_insert(G.series(combination), []).push((G.time(combination), at))
     }
 
-    if is_placed.get(at) == false {
+    if is_left_out(is_placed, at) {
       if is_sound { off_timeline.push(row) } else { unexpected.push(row) }
     }
   }

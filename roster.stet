@@ -1,6 +1,7 @@
 // Finds the values of a key that are active at given times, without trying each of them, or each of
 // their runs. A value is known here by its place, and those that share a lifetime are a team.
 
+import ./fallbacks { never_taken }
 import ./runs { Run, Runs, are_tidy, covers }
 
 // One run of the positions at which a team is active.
@@ -12,8 +13,7 @@ type Group = Shift<()>
 const group_size = 16
 
 internal type Roster {
-  // The places of each team's values. It's read with `get`, which is proved never to miss, since an
-  // index would leave a guard in a user's build.
+  // The places of each team's values.
   teams: List<List<Size>>,
   team_of: ProofOnly<List<Size>>,
 
@@ -54,7 +54,7 @@ internal fn Roster.new(take positions: List<Runs>, team_of: [Size]) -> Roster {
 
   var teams = List.filled(positions.size, List<Size>())
   for place, team in team_of {
-    if edit teams.get(team) is some(places) { places.push(place) }
+    if edit teams.get(team) is some(places) { places.push(place) } else { never_taken() }
   }
 
   var shifts = shifts_of(positions)
@@ -120,9 +120,14 @@ internal fn Roster.active_during(self, during: Runs) -> Matches {
     }
 
     if shifts.get(at + 1) is some(next) and next.team == shift.team { continue }
+    places = @teams.get(shift.team) else {
+      never_taken()
+      continue
+    }
+
     spec before = list
-    for place in @teams.get(shift.team) else [] { list.push(Match { place, from, to: at + 1 }) }
-    prove list == before + @teams[shift.team].map(place => Match { place, from, to: at + 1 })
+    for place in places { list.push(Match { place, from, to: at + 1 }) }
+    prove list == before + places.map(place => Match { place, from, to: at + 1 })
     from = at + 1
   }
 
