@@ -1,4 +1,5 @@
-// A grid describes the combinations of keys that are expected, and their order.
+// A grid describes the combinations of keys that are expected, and their order. A position is
+// always the index of a time among the grid's times.
 
 part of complete
 
@@ -206,23 +207,24 @@ pub Listed<V> is Grid {
 
 // A grid of one more key than the grid `Rest`. It holds only the values, and not their product.
 pub type Cross<V: Key + Copy + Owned, Rest: Grid> {
-  // The values, in their order, each with the position of its lifetime.
-  lifetime_index: Map<V, Size>,
+  // The values, in their order, each with the index of its lifetime in `lifetimes`.
+  lifetime_of: Map<V, Size>,
 
   // Values often have the same calendar, so each lifetime is kept once.
   lifetimes: Map<Lifetime<Rest.Time>, ()>,
 
-  // Its positions don't show a break between two times, or what's off the timeline.
+  // Finds the values that are active at given positions. It only knows of the listed times, so it
+  // takes `lifetimes` to see a break between two of those, or what's off the timeline.
   roster: Roster,
   rest: Rest,
 }
-  claim every _, index in @lifetime_index { index < @lifetimes.size }
+  claim every _, index in @lifetime_of { index < @lifetimes.size }
 
   // The roster has each value at just the listed times of its lifetime.
-  claim every place: Int {
+  claim every value_index: Int {
     every position: Int {
-      @roster.has(place, position)
-        == (@lifetime_index.values().get(place) is some(index)
+      @roster.has(value_index, position)
+        == (@lifetime_of.values().get(value_index) is some(index)
           and @lifetimes.keys().get(index) is some(lifetime)
           and @rest.times().get(position) is some(time)
           and lifetime.covers(time))
@@ -230,7 +232,7 @@ pub type Cross<V: Key + Copy + Owned, Rest: Grid> {
   }
 
   claim every position: Int {
-    @roster.active.has(position) == any place: Int { @roster.has(place, position) }
+    @roster.active.has(position) == any value_index: Int { @roster.has(value_index, position) }
   }
 
 // Expects each of the values with each combination of `rest`, in the order that they're listed. A
@@ -278,23 +280,23 @@ pub fn cross<V: Key + Copy + Owned, Rest: Grid, E>(
     }
   }
 
-  var lifetimes = Map<Lifetime<Rest.Time>, ()>(), lifetime_index = Map<V, Size>()
+  var lifetimes = Map<Lifetime<Rest.Time>, ()>(), lifetime_of = Map<V, Size>()
   for at, value in values {
-    invariant every other: V { lifetime_index.has(other) == values[..at].has(other) }
-    invariant every i, later in lifetime_index.keys() {
-      every j in 0..i { is_listed_before(values, lifetime_index.keys()[j], later) }
+    invariant every other: V { lifetime_of.has(other) == values[..at].has(other) }
+    invariant every i, later in lifetime_of.keys() {
+      every j in 0..i { is_listed_before(values, lifetime_of.keys()[j], later) }
     }
 
-    invariant every done, index in lifetime_index {
+    invariant every done, index in lifetime_of {
       lifetimes.keys().get(index) is some(kept) and kept == active(done)
     }
 
     invariant every index in 0..lifetimes.size {
-      any _, own in lifetime_index { own == index }
+      any _, own in lifetime_of { own == index }
     }
 
-    if lifetime_index.has(value) { continue }
-    lifetime_index[value] = lifetimes.position_or_insert(active(value), ())
+    if lifetime_of.has(value) { continue }
+    lifetime_of[value] = lifetimes.position_or_insert(active(value), ())
   }
 
   positions = lifetimes.map((lifetime, _) => lifetime.on_timeline(rest.times()))
@@ -307,29 +309,30 @@ pub fn cross<V: Key + Copy + Owned, Rest: Grid, E>(
     }
   }
 
-  roster = Roster.new(positions, lifetime_index.values())
+  roster = Roster.new(positions, lifetime_of.values())
   prove every index, own in own_positions {
-    any place, team in lifetime_index.values() {
-      team == index and every position: Int { roster.has(place, position) == own.has(position) }
+    any value_index, own_index in lifetime_of.values() {
+      own_index == index
+        and every position: Int { roster.has(value_index, position) == own.has(position) }
     }
   }
 
   prove every position: Int {
-    roster.active.has(position) == any place: Int { roster.has(place, position) }
+    roster.active.has(position) == any value_index: Int { roster.has(value_index, position) }
   }
 
-  prove every place, value in lifetime_index.keys() {
+  prove every value_index, value in lifetime_of.keys() {
     every position, time in rest.times() {
-      roster.has(place, position) == active(value).covers(time)
+      roster.has(value_index, position) == active(value).covers(time)
     }
   }
 
   prove every value: V {
     values.has(value)
-      == any place in 0..lifetime_index.size { lifetime_index.keys()[place] == value }
+      == any value_index in 0..lifetime_of.size { lifetime_of.keys()[value_index] == value }
   }
 
-  Cross { lifetime_index, lifetimes, roster, rest }
+  Cross { lifetime_of, lifetimes, roster, rest }
 }
 
 pub Cross<V, Rest> is Grid {
@@ -344,8 +347,8 @@ pub Cross<V, Rest> is Grid {
   fn active_positions(self) -> Runs { @roster.active.intersection(@rest.active_positions()) }
 
   spec fn has(self, key: (V, Rest.Key)) -> Bool {
-    @rest.has(key.1) and any place, value in @lifetime_index.keys() {
-      value == key.0 and @roster.has(place, @rest.position(key.1))
+    @rest.has(key.1) and any value_index, value in @lifetime_of.keys() {
+      value == key.0 and @roster.has(value_index, @rest.position(key.1))
     }
   }
 
@@ -356,14 +359,14 @@ pub Cross<V, Rest> is Grid {
   spec fn position(self, key: (V, Rest.Key)) -> Int { @rest.position(key.1) }
 
   spec fn joins(self, key: (V, Rest.Key), other: Rest.Time) -> Bool {
-    @lifetime_index.get(key.0) is some(index)
+    @lifetime_of.get(key.0) is some(index)
       and @lifetimes.keys().get(index) is some(lifetime)
       and lifetime.joins(Rest.time(key.1), other)
       and @rest.joins(key.1, other)
   }
 
   fn stays_active(self, key: (V, Rest.Key), other: Rest.Time) -> Bool {
-    index = @lifetime_index.get(key.0) else return false
+    index = @lifetime_of.get(key.0) else return false
     if index >= @lifetimes.size {
       never_taken()
       return false
@@ -377,8 +380,8 @@ pub Cross<V, Rest> is Grid {
     if a.0 == b.0 {
       @rest.precedes(a.1, b.1)
     } else {
-      any i, later in @lifetime_index.keys() {
-        any j in 0..i { @lifetime_index.keys()[j] == a.0 and later == b.0 }
+      any i, later in @lifetime_of.keys() {
+        any j in 0..i { @lifetime_of.keys()[j] == a.0 and later == b.0 }
       }
     }
   }
@@ -398,16 +401,16 @@ pub Cross<V, Rest> is Grid {
       }
 
       invariant every key in found {
-        any done in active.list[..count] { @lifetime_index.keys()[done.place] == key.0 }
+        any done in active.list[..count] { @lifetime_of.keys()[done.value_index] == key.0 }
       }
 
       invariant every done in active.list[..count] {
         every tail: Rest.Key {
           if @rest.has(tail)
-              and @roster.has(done.place, @rest.position(tail))
+              and @roster.has(done.value_index, @rest.position(tail))
               and during.has(@rest.position(tail))
-              and not exclude((@lifetime_index.keys()[done.place], tail)) {
-            found.has((@lifetime_index.keys()[done.place], tail))
+              and not exclude((@lifetime_of.keys()[done.value_index], tail)) {
+            found.has((@lifetime_of.keys()[done.value_index], tail))
           }
         }
       }
@@ -417,12 +420,12 @@ pub Cross<V, Rest> is Grid {
         every j in 0..i { @precedes(found[j], found[i]) }
       }
 
-      if next.place >= @lifetime_index.size {
+      if next.value_index >= @lifetime_of.size {
         never_taken()
         continue
       }
 
-      value = @lifetime_index.key_at(next.place)
+      value = @lifetime_of.key_at(next.value_index)
       own = active.runs.slice(next.from, next.to) else {
         never_taken()
         continue
@@ -431,7 +434,7 @@ pub Cross<V, Rest> is Grid {
       // Most values are active throughout, and then nothing needs to be worked out.
       shared = if own is [run] and during.is_inside(run) { during } else { during.within(own) }
       prove every position: Int {
-        shared.has(position) == (during.has(position) and @roster.has(next.place, position))
+        shared.has(position) == (during.has(position) and @roster.has(next.value_index, position))
       }
 
       tails = @rest.combinations(shared, room - found.size, tail => exclude((value, tail)))
@@ -443,7 +446,7 @@ pub Cross<V, Rest> is Grid {
       prove every key in before { found.has(key) }
       prove every i, tail in own_tails { found[before.size + i] == (value, tail) }
       prove every tail in own_tails { found.has((value, tail)) }
-      prove value == @lifetime_index.keys()[next.place]
+      prove value == @lifetime_of.keys()[next.value_index]
       prove found.size > room or every tail: Rest.Key {
         if @rest.has(tail) and shared.has(@rest.position(tail)) and not exclude((value, tail)) {
           own_tails.has(tail)
