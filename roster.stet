@@ -6,10 +6,10 @@ import ./fallbacks { never_taken }
 import ./runs { Run, Runs, are_tidy, covers }
 
 // One run of the positions at which a lifetime is active.
-type Shift<Owner> { run: Run, lifetime: Owner }
+type Shift { run: Run, lifetime: Size }
 
-// Stands for some adjacent shifts, and has a run that takes in all of theirs.
-type Block = Shift<()>
+// A run that takes in those of up to `block_size` adjacent shifts, or smaller blocks.
+type Block = Run
 
 const block_size = 16
 
@@ -20,7 +20,7 @@ internal type Roster {
 
   // These are in the order that they start. So if a block's run has a position that none of its
   // shifts has, that's between two of their starts, and misleads a search only once in each level.
-  shifts: List<Shift<Size>>,
+  shifts: List<Shift>,
 
   // The first level has the blocks of the shifts, the next has the blocks of those blocks, and so
   // on, until the last would fit in one block. If the shifts would, there are no levels.
@@ -32,7 +32,8 @@ internal type Roster {
   claim are_values_of(@values_of, @lifetime_of)
   claim every shift in @shifts { shift.lifetime < @values_of.size }
   claim are_apart_by_lifetime(@shifts)
-  claim are_levels_of(@levels, @shifts) and top_size(@levels, @shifts) <= block_size
+  claim are_levels_of(@levels, @shifts.map(shift => shift.run))
+  claim top_size(@levels, @shifts.size) <= block_size
 
 // Whether the value is active at the position.
 internal spec fn Roster.has(self, value: Int, position: Int) -> Bool {
@@ -61,8 +62,9 @@ internal fn Roster.new(take positions: List<Runs>, lifetime_of: [Size]) -> Roste
   var shifts = shifts_of(positions)
   spec by_lifetime = shifts
   shifts.sort_by_int(shift => shift.run.from)
-  levels = levels_of(shifts)
-  active = Runs.union(shifts.map(shift => shift.run))
+  runs = shifts.map(shift => shift.run)
+  levels = levels_of(runs)
+  active = Runs.union(runs)
   prove every shift in shifts {
     every position in shift.run.from..shift.run.to {
       is_on_shift(by_lifetime, shift.lifetime, position)
@@ -155,7 +157,7 @@ internal spec fn Roster.is_match(self, found: Match, runs: [Run], during: Runs) 
 
 // Returns the shifts that have any of the positions, by lifetime and then from the earliest. Each
 // is there once, however many of the runs of `during` it meets.
-fn Roster.shifts_during(self, during: Runs) -> List<Shift<Size>> {
+fn Roster.shifts_during(self, during: Runs) -> List<Shift> {
   claim are_apart_by_lifetime(result)
   claim every i in 0..result.size {
     every j in 0..i { result[j].lifetime <= result[i].lifetime }
@@ -171,46 +173,46 @@ fn Roster.shifts_during(self, during: Runs) -> List<Shift<Size>> {
     invariant if level == @levels.size {
       blocks.has(0)
     } else {
-      every at, block in @levels[level] { blocks.has(at) == during.shares_a_position(block.run) }
+      every at, block in @levels[level] { blocks.has(at) == during.shares_a_position(block) }
     }
 
-    blocks = search(larger, blocks, during)
+    blocks = search(larger, blocks, during, run_of: block => block)
   }
 
-  var found = search(@shifts, blocks, during).map(at => @shifts[at])
+  var found = search(@shifts, blocks, during, run_of: shift => shift.run).map(at => @shifts[at])
   found.sort_by_int(shift => shift.lifetime)
   found
 }
 
-// Returns the indexes of the shifts that have any of the positions, but only looks in the blocks
-// that have these indexes.
-fn search<Owner>(shifts: [Shift<Owner>], blocks: [Size], during: Runs) -> List<Size> {
+// Returns the indexes of the items whose runs have any of the positions, but only looks in the
+// blocks that have these indexes.
+fn search<T>(items: [T], blocks: [Size], during: Runs, run_of: fn(T) -> Run) -> List<Size> {
   proved require is_ascending(blocks)
-  claim every at in result { at < shifts.size }
+  claim every at in result { at < items.size }
   claim is_ascending(result)
-  claim every at, shift in shifts {
-    result.has(at) == (blocks.has(at / block_size) and during.shares_a_position(shift.run))
+  claim every at, item in items {
+    result.has(at) == (blocks.has(at / block_size) and during.shares_a_position(run_of(item)))
   }
 
   var found = List<Size>()
   for count, block in blocks {
-    for next in block * block_size..min((block + 1) * block_size, shifts.size) {
-      invariant every at in found { at < shifts.size }
-      invariant every at, shift in shifts {
+    for next in block * block_size..min((block + 1) * block_size, items.size) {
+      invariant every at in found { at < items.size }
+      invariant every at, item in items {
         found.has(at)
           == (at < next
             and blocks[..count + 1].has(at / block_size)
-            and during.shares_a_position(shift.run))
+            and during.shares_a_position(run_of(item)))
       }
 
-      if during.meets(shifts[next].run) { found.push(next) }
+      if during.meets(run_of(items[next])) { found.push(next) }
     }
   }
 
   found
 }
 
-fn shifts_of(take positions: List<Runs>) -> List<Shift<Size>> {
+fn shifts_of(take positions: List<Runs>) -> List<Shift> {
   claim are_apart_by_lifetime(result)
   claim every shift in result { shift.lifetime < (old positions).size }
   claim every lifetime: Int {
@@ -220,28 +222,28 @@ fn shifts_of(take positions: List<Runs>) -> List<Shift<Size>> {
     }
   }
 
-  var shifts = List<Shift<Size>>()
+  var shifts = List<Shift>()
   for lifetime, own in take positions {
     invariant are_apart_by_lifetime(shifts)
     invariant every shift in shifts { shift.lifetime < lifetime }
 
     spec before = shifts
     for run in own.list { shifts.push(Shift { run, lifetime }) }
-    prove shifts == before + own.list.map(run => Shift<Size> { run, lifetime })
+    prove shifts == before + own.list.map(run => Shift { run, lifetime })
   }
 
   shifts
 }
 
-fn levels_of(shifts: [Shift<Size>]) -> List<List<Block>> {
-  claim are_levels_of(result, shifts) and top_size(result, shifts) <= block_size
+fn levels_of(runs: [Run]) -> List<List<Block>> {
+  claim are_levels_of(result, runs) and top_size(result, runs.size) <= block_size
 
-  var levels = List<List<Block>>(), blocks = blocks_of(shifts)
+  var levels = List<List<Block>>(), blocks = blocks_of(runs)
   while blocks.size > 1 {
     decreases blocks.size
 
-    // What's finished, with the level that's in hand, already leads down to every shift.
-    invariant are_levels_of(levels + [blocks], shifts)
+    // What's finished, with the level that's in hand, already leads down to every run.
+    invariant are_levels_of(levels + [blocks], runs)
 
     larger = blocks_of(blocks)
     levels.push(blocks)
@@ -251,24 +253,24 @@ fn levels_of(shifts: [Shift<Size>]) -> List<List<Block>> {
   levels
 }
 
-fn blocks_of<Owner>(shifts: [Shift<Owner>]) -> List<Block> {
-  claim are_blocks_of(result, shifts)
-  claim result.size == shifts.size.ceil_div(block_size)
+fn blocks_of(runs: [Run]) -> List<Block> {
+  claim are_blocks_of(result, runs)
+  claim result.size == runs.size.ceil_div(block_size)
 
   var blocks = List<Block>()
-  for at, shift in shifts {
+  for at, run in runs {
     if at % block_size != 0 and edit blocks.last() is some(block) {
-      block.run.from = min(block.run.from, shift.run.from)
-      block.run.to = max(block.run.to, shift.run.to)
+      block.from = min(block.from, run.from)
+      block.to = max(block.to, run.to)
     } else {
-      blocks.push(Shift { run: shift.run, lifetime: () })
+      blocks.push(run)
     }
   }
 
   blocks
 }
 
-spec fn is_on_shift(shifts: [Shift<Size>], lifetime: Int, position: Int) -> Bool {
+spec fn is_on_shift(shifts: [Shift], lifetime: Int, position: Int) -> Bool {
   any shift in shifts { shift.lifetime == lifetime and shift.run.has(position) }
 }
 
@@ -284,7 +286,7 @@ spec fn are_values_of(values_of: [List<Size>], lifetime_of: [Size]) -> Bool {
 }
 
 // No shift is empty, and each lifetime's are in ascending order and don't overlap.
-spec fn are_apart_by_lifetime(shifts: [Shift<Size>]) -> Bool {
+spec fn are_apart_by_lifetime(shifts: [Shift]) -> Bool {
   (every shift in shifts { shift.run.from < shift.run.to }) and every i in 0..shifts.size {
     every j in 0..i {
       if shifts[j].lifetime == shifts[i].lifetime { shifts[j].run.to <= shifts[i].run.from }
@@ -292,23 +294,23 @@ spec fn are_apart_by_lifetime(shifts: [Shift<Size>]) -> Bool {
   }
 }
 
-// Each shift's run is inside its block's.
-spec fn are_blocks_of<Owner>(blocks: [Block], shifts: [Shift<Owner>]) -> Bool {
-  every at, shift in shifts {
+// Each run is inside its block.
+spec fn are_blocks_of(blocks: [Block], runs: [Run]) -> Bool {
+  every at, run in runs {
     at / block_size < blocks.size
-      and blocks[at / block_size].run.from <= shift.run.from
-      and shift.run.to <= blocks[at / block_size].run.to
+      and blocks[at / block_size].from <= run.from
+      and run.to <= blocks[at / block_size].to
   }
 }
 
-spec fn are_levels_of(levels: [List<Block>], shifts: [Shift<Size>]) -> Bool {
-  (if levels.size > 0 { are_blocks_of(levels[0], shifts) })
+spec fn are_levels_of(levels: [List<Block>], runs: [Run]) -> Bool {
+  (if levels.size > 0 { are_blocks_of(levels[0], runs) })
     and every level in 1..levels.size { are_blocks_of(levels[level], levels[level - 1]) }
 }
 
 // How many blocks, or with no levels how many shifts, every search has to try.
-spec fn top_size(levels: [List<Block>], shifts: [Shift<Size>]) -> Int {
-  if levels.size > 0 { levels[levels.size - 1].size } else { shifts.size }
+spec fn top_size(levels: [List<Block>], shift_count: Int) -> Int {
+  if levels.size > 0 { levels[levels.size - 1].size } else { shift_count }
 }
 
 spec fn is_ascending(indexes: [Size]) -> Bool {
