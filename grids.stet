@@ -426,10 +426,7 @@ pub Cross<V, Rest> is Grid {
       }
 
       value = @lifetime_of.key_at(next.value_index)
-      own = active.runs.slice(next.from, next.to) else {
-        never_taken()
-        continue
-      }
+      own = active.runs_of(next)
 
       // Most values are active throughout, and then nothing needs to be worked out.
       shared = if own is [run] and during.is_inside(run) { during } else { during.within(own) }

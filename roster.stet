@@ -75,11 +75,22 @@ internal fn Roster.new(take positions: List<Runs>, lifetime_of: [Size]) -> Roste
 }
 
 // A value that a search found, and where its runs are among those that were found.
-internal data Match { value_index: Size, from: Size, to: Size }
+internal type Match { internal readonly value_index: Size, from: Size, to: Size }
 
 // A lifetime's runs are only there once. They aren't yet cut to the positions that were wanted,
 // since that could take far more time and memory than the caller's limit allows for.
-internal data Matches { list: List<Match>, runs: List<Run> }
+internal type Matches { internal readonly list: List<Match>, runs: List<Run> }
+  claim every found in @list { found.from <= found.to <= @runs.size }
+
+// The runs of the value's lifetime that have any of the positions that were wanted.
+internal inline fn Matches.runs_of(self, found: Match) -> [Run] {
+  proved require @list.has(found)
+
+  @runs.slice(found.from, found.to) else {
+    never_taken()
+    return []
+  }
+}
 
 // Returns the values that are active at any of the positions, in their order, each with just those
 // of its runs that have any of them.
@@ -144,7 +155,7 @@ internal fn Roster.active_during(self, during: Runs) -> Matches {
 }
 
 // The value is active at some of the positions, and its runs say at just which.
-internal spec fn Roster.is_match(self, found: Match, runs: [Run], during: Runs) -> Bool {
+spec fn Roster.is_match(self, found: Match, runs: [Run], during: Runs) -> Bool {
   found.from < found.to <= runs.size
     and are_tidy(runs[found.from..found.to])
     and (any position: Int { during.has(position) and @has(found.value_index, position) })

@@ -8,14 +8,14 @@ fn runs_at(positions: [Int]) -> Runs {
 fn expect_matches(times: [List<Int>], lifetime_of: [Size], wanted: [Int]) {
   roster = Roster.new(times.map(own => runs_at(own)), lifetime_of)
   during = runs_at(wanted)
-  Matches { list, runs } = roster.active_during(during)
+  matches = roster.active_during(during)
 
   shared = times.map(own => runs_at(own.filter(time => wanted.has(time))))
-  expect list.map(found => (Int(found.value_index), during.within(runs[found.from..found.to])))
+  expect matches.list.map(found => (Int(found.value_index), during.within(matches.runs_of(found))))
     == List
       .filled_by(lifetime_of.size, value => (value, shared[lifetime_of[value]]))
       .filter(((_, own)) => not own.is_empty())
-  expect runs.all(run => during.meets(run))
+  expect matches.runs.all(run => during.meets(run))
   expect roster.active == runs_at(times.flat_map(own => own))
 }
 
