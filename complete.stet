@@ -11,7 +11,7 @@ import ./fallbacks { never_taken }
 import ./roster { Roster }
 import ./runs { Run, Runs, are_tidy }
 
-part grids, groups, lifetimes, neighbours
+part grids, groups, lifetimes, neighbour_groups, neighbours
 
 // One of the caller's rows, or a filler that stands in for a missing one.
 pub data Entry<Row> { row: Row, is_filler: Bool }
@@ -143,8 +143,7 @@ pub fn fill_gaps<Row: Copy + Owned, G: Grid, E>(
   }
 
   Placement { groups, is_placed } = place_within_limit(rows, grid, limit, key, exclude)
-  Filled { entries, .. } =
-    fill_groups(groups, rows, key, sources: _ => (none, none), filler: (gap, _, _) => filler(gap))
+  entries = fill_groups(groups, key, filler)
   var unexpected = List<Row>()
   for at, row in rows {
     invariant identical(

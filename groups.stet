@@ -85,173 +85,56 @@ fn gap_count<Row: Copy, K: Key>(groups: Map<K, List<Row>>) -> Int {
   groups.count((_, group) => group.is_empty())
 }
 
-type Filled<K, Row> { entries: List<Entry<Row>>, open_gaps: List<K> }
-
-// The indexes of the two rows that a filler is made from, in the caller's list.
-type Sources = (Size?, Size?)
-
-// Turns the groups into entries, with a filler for each one that's empty. If `sources` returns
-// none, that gap is left open.
+// Turns the groups into entries, with a filler for each one that's empty.
 fn fill_groups<Row: Copy + Owned, K: Key + Copy + Owned, E>(
   take groups: Map<K, List<Row>>,
-  rows: [Row],
   key: fn(Row) -> K,
-  sources: fn(K) -> Sources?,
-  filler: fn(K, Row?, Row?) -> Row fails E,
-) -> Filled<K, Row> fails WrongFiller | E {
+  filler: fn(K) -> Row fails E,
+) -> List<Entry<Row>> fails WrongFiller | E {
   spec keys = (old groups).keys()
   spec lists = (old groups).values()
-  spec are_keyed = every i, group in lists {
-    every row in group { key(row) == keys[i] }
-  }
 
+  claim if succeeds { account_for(result, [], keys, lists, keys.size, key) }
   claim if succeeds {
-    result.entries.size + result.open_gaps.size
-      == lists.sum(group => group.size) + lists.count(group => group.is_empty())
-  }
-
-  claim if succeeds {
-    every row: Row {
-      real_copies(result.entries, row) == lists.sum(group => group.count_of(row))
-    }
-  }
-
-  claim if succeeds {
-    every entry in result.entries {
+    every entry in result {
       if entry.is_filler {
-        sources(key(entry.row)) is some(from)
-          and filler(key(entry.row), row_at(rows, from.0), row_at(rows, from.1)) returns made
-          and identical(entry.row, made)
+        filler(key(entry.row)) returns made and identical(entry.row, made)
       }
     }
   }
 
-  claim if succeeds {
-    every gap in result.open_gaps {
-      (old groups).get(gap) is some(group) and group.is_empty() and sources(gap) is none
-    }
-  }
-
-  claim if succeeds and are_keyed {
-    every entry in result.entries {
-      (old groups).get(key(entry.row)) is some(group) and entry.is_filler == group.is_empty()
-    }
-  }
-
-  claim if succeeds and are_keyed {
-    every wanted in keys {
-      result.open_gaps.has(wanted) != any entry in result.entries { key(entry.row) == wanted }
-    }
-  }
-
-  claim if succeeds and are_keyed {
-    every i, group in lists { identical(real_rows(result.entries, keys[i], key), group) }
-  }
-
-  claim if succeeds and are_keyed { are_in_order(result.entries, keys, key) }
-  claim if succeeds { follow_order(result.open_gaps, keys) }
   claim if fails WrongFiller(_) {
-    any combination: K {
-      any previous: Row? {
-        any next: Row? {
-          filler(combination, previous, next) returns row and key(row) != combination
-        }
-      }
-    }
+    any combination: K { filler(combination) returns row and key(row) != combination }
   }
 
-  var entries = List<Entry<Row>>(), open_gaps = List<K>()
-  var earlier = Held<Row> {}, later = Held<Row> {}
-  absent: Row? = none
+  var entries = List<Entry<Row>>()
   for at, (combination, group) in take groups.into_list() {
-    invariant entries.size + open_gaps.size
-      == lists[..at].sum(done => done.size) + lists[..at].count(done => done.is_empty())
-    invariant every row: Row {
-      real_copies(entries, row) == lists[..at].sum(done => done.count_of(row))
-    }
-
-    invariant if are_keyed {
-      every entry in entries {
-        any i in 0..at {
-          key(entry.row) == keys[i] and entry.is_filler == lists[i].is_empty()
-        }
-      }
-    }
-
-    invariant if are_keyed {
-      every i in 0..at {
-        open_gaps.has(keys[i]) != any entry in entries { key(entry.row) == keys[i] }
-      }
-    }
-
-    invariant if are_keyed {
-      every i in 0..at { identical(real_rows(entries, keys[i], key), lists[i]) }
-    }
-
-    invariant if are_keyed { are_in_order(entries, keys, key) }
-    invariant every gap in open_gaps {
-      any i in 0..at { gap == keys[i] and lists[i].is_empty() }
-    }
-
-    invariant follow_order(open_gaps, keys)
-    invariant earlier.is_from(rows) and later.is_from(rows)
+    invariant account_for(entries, [], keys, lists, at, key)
 
     prove combination == keys[at] and identical(group, lists[at])
-    prove if are_keyed {
-      every entry in entries {
-        any i in 0..at { key(entry.row) == keys[i] }
-      }
-    }
-
     spec before = entries
-    if not group.is_empty() {
-      for row in take group { entries.push(Entry { row, is_filler: false }) }
-      prove identical(entries, before + lists[at].map(row => Entry { row, is_filler: false }))
-    } else if sources(combination) is some((previous_at, next_at)) {
-      // One gap's next row is often a later gap's previous.
-      if previous_at is not none and previous_at == later.at { swap(edit earlier, edit later) }
-      earlier.fetch(rows, previous_at)
-      later.fetch(rows, next_at)
-      previous = if previous_at is none { absent } else { earlier.row }
-      next = if next_at is none { absent } else { later.row }
-      row = make_filler(combination, key, gap => filler(gap, previous, next))
-      entries.push(Entry { row, is_filler: true })
+    if group.is_empty() {
+      // Owning the key lets a release move its parts into the filler, and not copy them.
+      gap = take combination
+      entries.push(Entry { row: make_filler(gap, key, filler), is_filler: true })
     } else {
-      open_gaps.push(combination)
+      add_real_rows(edit entries, group)
     }
 
-    prove if are_keyed {
-      every i in before.size..entries.size { key(entries[i].row) == keys[at] }
-    }
-
-    // This group's rows are in their order, and the earlier groups' still are.
-    prove if are_keyed {
-      every i in 0..at + 1 { identical(real_rows(entries, keys[i], key), lists[i]) }
-    } by {
-      prove every i in 0..at { keys[i] != keys[at] }
-      prove every entry in before { key(entry.row) != keys[at] }
-      real_rows_after_adding(before, entries, keys[at], lists[at], key)
-    }
+    proof one_more_group(before, [], entries, [], keys, lists, at, key)
   }
 
-  Filled { entries, open_gaps }
+  entries
 }
 
-// A filler takes an optional row, and some builds can only make one by copying all that the row
-// holds. So that copy is kept for as long as the gaps have the same neighbour.
-type Held<Row> { at: Size? = none, row: Row? = none }
+inline fn add_real_rows<Row: Copy + Owned>(edit entries: List<Entry<Row>>, take group: List<Row>) {
+  claim identical(entries, old entries + (old group).map(row => Entry { row, is_filler: false }))
 
-// If no row is wanted, it keeps the one that it has, since the next gap may want that again.
-fn Held.fetch<Row: Copy + Owned>(edit self, rows: [Row], wanted: Size?) {
-  if wanted is some(at) and @at != wanted { self = Held { at: wanted, row: rows.get(at) } }
+  for row in take group { entries.push(Entry { row, is_filler: false }) }
 }
-
-spec fn Held.is_from<Row: Copy>(self, rows: [Row]) -> Bool { identical(@row, row_at(rows, @at)) }
-
-spec fn row_at<Row: Copy>(rows: [Row], at: Size?) -> Row? { rows.get(try at) }
 
 // A filler with another key would leave its gap open, and could be a row that mustn't exist.
-fn make_filler<Row, K: Key + Copy + Owned, E>(
+inline fn make_filler<Row, K: Key + Copy + Owned, E>(
   wanted: K,
   key: fn(Row) -> K,
   filler: fn(K) -> Row fails E,
@@ -270,6 +153,48 @@ spec fn row_count<Row: Copy, K: Key>(groups: Map<K, List<Row>>) -> Int {
 
 spec fn copies<Row: Copy, K: Key>(groups: Map<K, List<Row>>, row: Row) -> Int {
   groups.values().sum(group => group.count_of(row))
+}
+
+// The entries and the open gaps are what's become of the first `done` groups, whose combinations
+// are `keys` and whose rows are `lists`.
+spec fn account_for<Row: Copy, K: Equal>(
+  entries: [Entry<Row>],
+  open_gaps: [K],
+  keys: [K],
+  lists: [List<Row>],
+  done: Int,
+  key: fn(Row) -> K,
+) -> Bool {
+  0 <= done <= keys.size
+    and keys.size == lists.size
+    and entries.size + open_gaps.size
+      == lists[..done].sum(group => group.size) + lists[..done].count(group => group.is_empty())
+    and (every row: Row {
+      real_copies(entries, row) == lists[..done].sum(group => group.count_of(row))
+    })
+    and (every gap in open_gaps {
+      any i in 0..done { gap == keys[i] and lists[i].is_empty() }
+    })
+    and follow_order(open_gaps, keys)
+    and if are_keyed(keys, lists, key) {
+      (every entry in entries {
+        any i in 0..done {
+          key(entry.row) == keys[i] and entry.is_filler == lists[i].is_empty()
+        }
+      })
+        and (every i in 0..done {
+          open_gaps.has(keys[i]) != any entry in entries { key(entry.row) == keys[i] }
+        })
+        and (every i in 0..done { identical(real_rows(entries, keys[i], key), lists[i]) })
+        and are_in_order(entries, keys, key)
+    }
+}
+
+// Each row is in the group of its own combination.
+spec fn are_keyed<Row, K: Equal>(keys: [K], lists: [List<Row>], key: fn(Row) -> K) -> Bool {
+  keys.size == lists.size and every i, group in lists {
+    every row in group { key(row) == keys[i] }
+  }
 }
 
 // The entries follow the order of the keys, and only real rows share a key.
@@ -311,6 +236,53 @@ proof fn empty_groups_are_gaps<Row, K: Equal + Copy>(
 
   if keys.size > 0 {
     empty_groups_are_gaps(keys[..keys.size - 1], lists[..keys.size - 1], rows, key)
+  }
+}
+
+// The group at `at` is accounted for by its real rows, or else by a filler or an open gap.
+proof fn one_more_group<Row: Copy, K: Equal + Copy>(
+  before: [Entry<Row>],
+  open_before: [K],
+  entries: [Entry<Row>],
+  open_gaps: [K],
+  keys: [K],
+  lists: [List<Row>],
+  at: Int,
+  key: fn(Row) -> K,
+) {
+  require account_for(before, open_before, keys, lists, at, key) and at < keys.size
+  require keys.all_distinct(combination => combination)
+  require if not lists[at].is_empty() {
+    open_gaps == open_before
+      and identical(entries, before + lists[at].map(row => Entry { row, is_filler: false }))
+  } else if open_gaps == open_before {
+    entries.last() is some(added)
+      and identical(entries, before + [added])
+      and added.is_filler
+      and key(added.row) == keys[at]
+  } else {
+    open_gaps == open_before + [keys[at]] and identical(entries, before)
+  }
+
+  claim account_for(entries, open_gaps, keys, lists, at + 1, key)
+
+  prove if are_keyed(keys, lists, key) {
+    every entry in before {
+      any i in 0..at { key(entry.row) == keys[i] }
+    }
+  }
+
+  prove if are_keyed(keys, lists, key) {
+    every i in before.size..entries.size { key(entries[i].row) == keys[at] }
+  }
+
+  // This group's rows are in their order, and the earlier groups' still are.
+  prove if are_keyed(keys, lists, key) {
+    every i in 0..at + 1 { identical(real_rows(entries, keys[i], key), lists[i]) }
+  } by {
+    prove every i in 0..at { keys[i] != keys[at] }
+    prove every entry in before { key(entry.row) != keys[at] }
+    real_rows_after_adding(before, entries, keys[at], lists[at], key)
   }
 }
 

@@ -183,16 +183,22 @@ pub fn fill_from_neighbours<Row: Copy + Owned, G: Grid, E>(
     history_gives_neighbours(gap, history, rows, grid, key, exclude, is_near)
   }
 
-  Filled { entries, open_gaps } = fill_groups(
+  spec placed = groups
+  Filled { entries, open_gaps } = fill_groups_from_neighbours(
     groups,
     rows,
     key,
-    sources: gap => {
-      (previous, next) = neighbours_of(gap, history, grid, is_near)
-      if needs.are_met(previous is not none, next is not none) { (previous, next) } else { none }
-    },
+    needs,
+    sources_of: gap => neighbours_of(gap, history, grid, is_near),
     filler: (gap, previous, next) => ask_filler(gap, previous, next, filler),
   )
+
+  prove every row: Row { real_copies(entries, row) == copies(placed, row) }
+
+  prove every row: Row {
+    unexpected.count_of(row) + off_timeline.count_of(row)
+      == rows.filter(each => not is_expected(grid, key(each), exclude)).count_of(row)
+  }
 
   PartlyCompleted { entries, unexpected, off_timeline, open_gaps }
 }
@@ -202,15 +208,6 @@ pub fn any_distance<T>(_neighbour: T, _gap: T) -> Bool {
   claim result
 
   true
-}
-
-fn Needs.are_met(self, has_previous: Bool, has_next: Bool) -> Bool {
-  match self {
-    :previous => has_previous
-    :next => has_next
-    :both => has_previous and has_next
-    :nothing => true
-  }
 }
 
 // A claim can't name the calls of a parameter, so they all go through here.
@@ -311,7 +308,10 @@ fn neighbours_of<G: Grid>(
   is_near: fn(G.Time, G.Time) -> Bool,
 ) -> Sources {
   (earlier, later) = nearest(history, G.series(gap), G.time(gap))
-  (neighbour(earlier, gap, grid, is_near), neighbour(later, gap, grid, is_near))
+  Sources {
+    previous: neighbour(earlier, gap, grid, is_near),
+    next: neighbour(later, gap, grid, is_near),
+  }
 }
 
 // Returns the series' last stamp before the time, and its first one after it.
@@ -400,11 +400,11 @@ spec fn are_sources<Row: Copy, G: Grid>(
   exclude: fn(G.Key) -> Bool,
   is_near: fn(G.Time, G.Time) -> Bool,
 ) -> Bool {
-  (if found.0 is some(at) { at < rows.size })
-    and (if found.1 is some(at) { at < rows.size })
+  (if found.previous is some(at) { at < rows.size })
+    and (if found.next is some(at) { at < rows.size })
     and are_neighbours(
-      row_at(rows, found.0),
-      row_at(rows, found.1),
+      row_at(rows, found.previous),
+      row_at(rows, found.next),
       gap,
       rows,
       grid,
@@ -544,10 +544,10 @@ proof fn history_gives_neighbours<Row: Copy + Owned, G: Grid>(
   }
 
   prove if neighbours_of(gap, history, grid, is_near) returns found {
-    is_neighbour(row_at(rows, found.0), :earlier, gap, rows, grid, key, exclude, is_near)
+    is_neighbour(row_at(rows, found.previous), :earlier, gap, rows, grid, key, exclude, is_near)
   }
 
   prove if neighbours_of(gap, history, grid, is_near) returns found {
-    is_neighbour(row_at(rows, found.1), :later, gap, rows, grid, key, exclude, is_near)
+    is_neighbour(row_at(rows, found.next), :later, gap, rows, grid, key, exclude, is_near)
   }
 }
