@@ -69,29 +69,6 @@ pub fn complete_prices(
   claim succeeds or fails TooManyRows(_)
 
   grid = market.grid(days)
-  prove every gap: ProductDay {
-    every previous: Price? {
-      every next: Price? {
-        if market.is_given_by(grid, previous, next, prices, gap) {
-          market.gives(previous, next, prices, gap)
-        }
-      }
-    }
-  } by {
-    grid_gives_the_same(market, grid, previous, next, prices, gap)
-  }
-
-  prove every row: Price {
-    every previous: Price? {
-      every next: Price? {
-        if market.gives(previous, next, prices, row.combination())
-            and row.pence == estimate(estimates, previous, next) {
-          market.explains(row, prices, estimates)
-        }
-      }
-    }
-  }
-
   completed = fill_from_neighbours(
     prices,
     grid,
@@ -103,25 +80,6 @@ pub fn complete_prices(
     is_near: (neighbour, gap) => not market.too_far.has((neighbour, gap)),
   )
 
-  prove every entry in completed.entries {
-    if entry.is_filler {
-      any previous: Price? {
-        any next: Price? {
-          market.is_given_by(grid, previous, next, prices, entry.row.combination())
-            and entry.row.pence == estimate(estimates, previous, next)
-        }
-      }
-    }
-  }
-
-  // Without this, the claim about open gaps takes a long search.
-  prove every gap in completed.open_gaps {
-    any previous: Price? {
-      any next: Price? {
-        market.is_given_by(grid, previous, next, prices, gap) and needs.lacks(previous, next)
-      }
-    }
-  }
-
+  proof neighbours_explain_prices(completed, market, grid, prices, needs, estimates)
   completed
 }

@@ -35,16 +35,6 @@ pub fn report_prices(
   claim succeeds or fails TooManyRows(_)
 
   grid = market.grid(days)
-  prove every wanted: ProductDay {
-    is_expected(grid, wanted, key => market.impossible.has(key))
-      == (market.allows(wanted) and days.has(wanted.1.1))
-  }
-
-  prove every wanted: ProductDay {
-    is_only_off_timeline(grid, wanted, key => market.impossible.has(key))
-      == (market.allows(wanted) and not days.has(wanted.1.1))
-  }
-
   fill_from_neighbours(
     prices,
     grid,

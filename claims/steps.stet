@@ -3,6 +3,61 @@
 
 part of proved
 
+// The times when each shop and its region were both open. `active` could call `overlap` itself, but
+// a proof can't tell that memory wouldn't run out there.
+fn Calendar.overlaps(self, pairings: [(Text, Int)]) -> Map<(Text, Int), Lifetime<Int>> {
+  claim every pairing in pairings { result.has(pairing) }
+  claim every pairing, open in result {
+    every day: Int { open.covers(day) == @are_open(pairing.0, pairing.1, day) }
+  }
+
+  var both_open = Map<(Text, Int), Lifetime<Int>>()
+  for at, (region, shop) in pairings {
+    invariant every done in pairings[..at] { both_open.has(done) }
+    invariant every pairing, open in both_open {
+      every day: Int { open.covers(day) == @are_open(pairing.0, pairing.1, day) }
+    }
+
+    region_open = @regions.get(region) else Lifetime.always()
+    shop_open = @shops.get(shop) else Lifetime.always()
+    both_open[(region, shop)] = region_open.overlap(shop_open)
+  }
+
+  both_open
+}
+
+proof fn pairings_could_trade(
+  grid: Cross<(Text, Int), Timeline<Int>>,
+  pairings: [(Text, Int)],
+  takings: [Takings],
+  calendar: Calendar,
+) {
+  require every wanted: ShopDay {
+    is_expected(grid, wanted, _ => false)
+      == (pairings.has(wanted.0)
+        and calendar.days.has(wanted.1)
+        and calendar.are_open(wanted.0.0, wanted.0.1, wanted.1))
+  }
+
+  require every pairing: (Text, Int) {
+    pairings.has(pairing) == any row in takings { (row.region, row.shop) == pairing }
+  }
+
+  require every i in 0..pairings.size {
+    every j in 0..i { pairings[j] < pairings[i] }
+  }
+
+  claim every wanted: ShopDay {
+    is_expected(grid, wanted, _ => false) == could_trade(wanted, takings, calendar)
+  }
+
+  claim every a: (Text, Int) {
+    every b: (Text, Int) {
+      if is_listed_before(pairings, a, b) { a < b }
+    }
+  }
+}
+
 type PriceGrid = Cross<Text, Cross<Int, Timeline<Int>>>
 
 fn Market.grid(self, days: [Int]) -> PriceGrid {
@@ -14,6 +69,16 @@ fn Market.grid(self, days: [Int]) -> PriceGrid {
   claim every wanted: ProductDay {
     is_only_off_timeline(result, wanted, _ => false)
       == (@is_active(wanted) and not days.has(wanted.1.1))
+  }
+
+  claim every wanted: ProductDay {
+    is_expected(result, wanted, key => @impossible.has(key))
+      == (@allows(wanted) and days.has(wanted.1.1))
+  }
+
+  claim every wanted: ProductDay {
+    is_only_off_timeline(result, wanted, key => @impossible.has(key))
+      == (@allows(wanted) and not days.has(wanted.1.1))
   }
 
   by_product = cross(
@@ -81,6 +146,77 @@ spec fn Market.is_nearest_in(
   gap: ProductDay,
 ) -> Bool {
   is_nearest(at, side, gap, prices, grid, price => price.combination(), key => @impossible.has(key))
+}
+
+proof fn neighbours_explain_prices(
+  completed: PartlyCompleted<Price, ProductDay>,
+  market: Market,
+  grid: PriceGrid,
+  prices: [Price],
+  needs: Needs,
+  estimates: Estimates,
+) {
+  require market.agrees_with(grid)
+  require every entry in completed.entries {
+    if entry.is_filler {
+      any previous: Price? {
+        any next: Price? {
+          market.is_given_by(grid, previous, next, prices, entry.row.combination())
+            and not needs.lacks(previous, next)
+            and entry.row.pence == estimate(estimates, previous, next)
+        }
+      }
+    }
+  }
+
+  require every gap in completed.open_gaps {
+    any previous: Price? {
+      any next: Price? {
+        market.is_given_by(grid, previous, next, prices, gap) and needs.lacks(previous, next)
+      }
+    }
+  }
+
+  claim every entry in completed.entries {
+    if entry.is_filler { market.explains(entry.row, prices, estimates) }
+  }
+
+  claim every entry in completed.entries {
+    if entry.is_filler and needs is not :nothing and estimates.is_empty() {
+      any price in prices {
+        market.bears_on(price, entry.row.combination()) and price.pence == entry.row.pence
+      }
+    }
+  }
+
+  claim every gap in completed.open_gaps {
+    if needs is :previous {
+      not any at in 0..prices.size { market.is_previous(at, prices, gap) }
+    }
+  }
+
+  prove every gap: ProductDay {
+    every previous: Price? {
+      every next: Price? {
+        if market.is_given_by(grid, previous, next, prices, gap) {
+          market.gives(previous, next, prices, gap)
+        }
+      }
+    }
+  } by {
+    grid_gives_the_same(market, grid, previous, next, prices, gap)
+  }
+
+  prove every row: Price {
+    every previous: Price? {
+      every next: Price? {
+        if market.gives(previous, next, prices, row.combination())
+            and row.pence == estimate(estimates, previous, next) {
+          market.explains(row, prices, estimates)
+        }
+      }
+    }
+  }
 }
 
 proof fn grid_gives_the_same(

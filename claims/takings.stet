@@ -89,38 +89,14 @@ pub fn complete_takings(takings: [Takings], calendar: Calendar, limit: Int) -> C
   }
 
   pairings = observed(takings, row => (row.region, row.shop))
-
-  // `active` could call `overlap` itself, but a proof can't tell that memory wouldn't run out
-  // there.
-  var both_open = Map<(Text, Int), Lifetime<Int>>()
-  for at, (region, shop) in pairings {
-    invariant every done in pairings[..at] { both_open.has(done) }
-    invariant every pairing, open in both_open {
-      every day: Int {
-        open.covers(day) == calendar.are_open(pairing.0, pairing.1, day)
-      }
-    }
-
-    region_open = calendar.regions.get(region) else Lifetime.always()
-    shop_open = calendar.shops.get(shop) else Lifetime.always()
-    both_open[(region, shop)] = region_open.overlap(shop_open)
-  }
-
+  both_open = calendar.overlaps(pairings)
   grid = cross(
     pairings,
     timeline(calendar.days),
     active: pairing => both_open.get(pairing) else Lifetime.always(),
   )
-  prove every wanted: ShopDay {
-    is_expected(grid, wanted, _ => false) == could_trade(wanted, takings, calendar)
-  }
 
-  prove every a: (Text, Int) {
-    every b: (Text, Int) {
-      if is_listed_before(pairings, a, b) { a < b }
-    }
-  }
-
+  proof pairings_could_trade(grid, pairings, takings, calendar)
   fill_gaps(
     takings,
     grid,
