@@ -143,7 +143,14 @@ pub fn fill_gaps<Row: Copy + Owned, G: Grid, E>(
   }
 
   Placement { groups, is_placed } = place_within_limit(rows, grid, limit, key, exclude)
+  spec expected = groups.keys()
   entries = fill_groups(groups, key, filler)
+
+  // Without this, the claim that no gap is left takes a long search.
+  prove every combination in expected {
+    any entry in entries { key(entry.row) == combination }
+  }
+
   var unexpected = List<Row>()
   for at, row in rows {
     invariant identical(

@@ -96,6 +96,8 @@ fn Market.grid(self, days: [Int]) -> PriceGrid {
     prove @shops.has(gap.0) and @products.has(gap.1.0)
     prove is_expected(inner, gap.1, _ => false)
     prove reaches(inner, gap.1, day) == @products[gap.1.0].joins(gap.1.1, day)
+    prove reaches(grid, gap, day)
+      == (reaches(inner, gap.1, day) and @shops[gap.0].joins(gap.1.1, day))
   }
 
   prove every tail: (Int, Int) {
