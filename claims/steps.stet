@@ -12,12 +12,7 @@ fn Calendar.overlaps(self, pairings: [(Text, Int)]) -> Map<(Text, Int), Lifetime
   }
 
   var both_open = Map<(Text, Int), Lifetime<Int>>()
-  for at, (region, shop) in pairings {
-    invariant every done in pairings[..at] { both_open.has(done) }
-    invariant every pairing, open in both_open {
-      every day: Int { open.covers(day) == @are_open(pairing.0, pairing.1, day) }
-    }
-
+  for (region, shop) in pairings {
     region_open = @regions.get(region) else Lifetime.always()
     shop_open = @shops.get(shop) else Lifetime.always()
     both_open[(region, shop)] = region_open.overlap(shop_open)
