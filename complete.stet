@@ -200,6 +200,9 @@ fn place_within_limit<Row: Copy + Owned, G: Grid>(
     }
   }
 
+  // The claim after this one says more, but not to a caller whose `key` or `exclude` edits
+  // something.
+  claim if succeeds { result.is_placed.size == rows.size }
   claim if succeeds {
     result.is_placed == rows.map(row => is_expected(grid, key(row), exclude))
   }

@@ -37,6 +37,7 @@ fn place_rows<Row: Copy, K: Key + Copy>(
     identical(group, rows.filter(row => key(row) == combination))
   }
 
+  claim result.is_placed.size == rows.size
   claim result.is_placed == rows.map(row => (old expected).has(key(row)))
   claim row_count(result.groups) + unplaced.size == rows.size
   claim every row: Row {

@@ -17,8 +17,9 @@ fn Sources.satisfy(self, needs: Needs) -> Bool {
 type Filled<K, Row> { entries: List<Entry<Row>>, open_gaps: List<K> }
 
 // Turns the groups into entries. One that's empty gets a filler if its neighbours satisfy `needs`,
-// and is otherwise left open. This can't be a filler for `fill_groups`, since it edits its copies
-// of the neighbours, and a claim says nothing of a call whose closure edits something.
+// and is otherwise left open. It doesn't call `fill_groups`, since the filler that it passed would
+// have to edit the held neighbours, and a claim says nothing of a call whose closure edits
+// something.
 fn fill_groups_from_neighbours<Row: Copy + Owned, K: Key + Copy + Owned, E>(
   take groups: Map<K, List<Row>>,
   rows: [Row],
